@@ -1,0 +1,136 @@
+// A leaf is a trap, whoever is on it, and a log of what has lately happened there.
+import ./dice { Dice }
+import ./genes { Genes }
+import ./hairs { Hair, Spot }
+import ./insects { Insect, Visitor }
+import ./ticks { per_second }
+import ./trap { Response, Trap }
+
+pub const log_span = 8 * per_second
+pub const drop_reach = 19
+
+pub type Cause = raindrop | tickle | visitor(Insect)
+
+// `charge` is what the trap held just before the touch.
+pub data Touch { cause: Cause, hair: Hair, charge: Int, response: Response }
+
+pub type Event = touch(Touch) | splash(Spot) | escape(Insect) | slip(Insect) | meal(Insect)
+pub data Entry { at: Int, event: Event }
+
+pub type Leaf {
+  pub readonly trap: Trap = Trap(),
+  pub readonly visitor: Visitor? = none,
+  // The leaf's age in ticks.
+  pub readonly now: Int = 0,
+  pub readonly log: List<Entry> = [],
+}
+
+pub fn Leaf.new() -> Leaf { Leaf {} }
+
+// The snaps that an event reports, which is one or none.
+pub fn snaps_in(event: Event?) -> Int {
+  if event is some(:touch(touch)) and touch.response == :snapped { 1 } else { 0 }
+}
+
+fn Leaf.record(edit self, event: Event) -> Event {
+  @log.push(Entry { at: @now, event })
+  event
+}
+
+pub fn Leaf.is_free(self) -> Bool { @trap.phase == :open and @visitor is none }
+
+pub fn Leaf.welcome(edit self, insect: Insect, edit dice: Dice) {
+  if @is_free() { @visitor = Visitor(insect, edit dice) }
+}
+
+// Every touch comes through here, and its cause only goes in the log.
+pub fn Leaf.touch(edit self, hair: Hair, cause: Cause, edit dice: Dice) -> Event {
+  claim @trap.snaps_left == old @trap.snaps_left - snaps_in(result)
+  claim (snaps_in(result) == 1)
+    == (old @trap.phase == :open and old @trap.charge + trap.touch_charge > trap.threshold)
+
+  charge = @trap.charge
+  response = @trap.touch()
+  if response == :snapped {
+    if edit @visitor is some(visitor) { visitor.startle(edit dice) }
+  }
+
+  @record(:touch(Touch { cause, hair, charge, response }))
+}
+
+// Lets a raindrop fall on the leaf. It can't get inside a trap that has closed.
+pub fn Leaf.catch_drop(edit self, genes: Genes, edit dice: Dice) -> Event? {
+  claim @trap.snaps_left == old @trap.snaps_left - snaps_in(result)
+  claim if old @trap.phase != :open { @trap == old @trap }
+
+  if @trap.phase != :open { return none }
+
+  // The lobes stand in a V, so more drops strike near the rim than deep inside.
+  side = if dice.one_in(2) { -1 } else { 1 }
+  spot = Spot { x: side * max(dice.between(0, 88), dice.between(0, 88)), y: dice.between(-64, 64) }
+  _ = @record(:splash(spot))
+  @touch(try hairs.brushed(spot, drop_reach, genes), :raindrop, edit dice)
+}
+
+// Lets one tick pass.
+pub fn Leaf.advance(edit self, genes: Genes, edit dice: Dice) -> Event? {
+  claim @trap.snaps_left == old @trap.snaps_left - snaps_in(result)
+
+  // There's no meal without digestion, and no closure on a leaf that has been left alone.
+  claim if result is some(:meal(_)) { old @trap.phase == :digesting }
+  claim if old @visitor is none { result is none }
+
+  @now += 1
+  if @log.first() is some(oldest) and oldest.at < @now - log_span { _ = @log.remove(0) }
+
+  was_digesting = @trap.phase == :digesting
+  @trap.wait(genes.memory, genes.closing_time)
+  visitor = try @visitor
+  if was_digesting and @trap.phase != :digesting and visitor.activity == :caught {
+    insect = visitor.insect
+    @visitor = none
+    return @record(:meal(insect))
+  }
+
+  @move_visitor(genes, edit dice)
+}
+
+fn Leaf.move_visitor(edit self, genes: Genes, edit dice: Dice) -> Event? {
+  edit visitor = @visitor else return none
+  (insect, spot) = (visitor.insect, visitor.to)
+  has_arrived = visitor.advance()
+  match visitor.activity {
+    :arriving | :wandering if has_arrived => {
+      if visitor.steps_left <= 0 {
+        visitor.leave()
+        return none
+      }
+
+      visitor.wander(edit dice)
+      @touch(try hairs.brushed(spot, insect.reach, genes), :visitor(insect), edit dice)
+    }
+    :bolting if @trap.phase == :shut => {
+      visitor.struggle(edit dice)
+      none
+    }
+    :bolting if has_arrived => {
+      visitor.leave()
+      @record(:escape(insect))
+    }
+    :caught if has_arrived and @trap.phase == :shut => {
+      if insect == :gnat and @trap.struggles > 0 {
+        visitor.leave()
+        return @record(:slip(insect))
+      }
+
+      // There's so little room in a shut trap that every struggle finds a hair.
+      visitor.struggle(edit dice)
+      @touch(dice.between(0, 5), :visitor(insect), edit dice)
+    }
+    :leaving if has_arrived => {
+      @visitor = none
+      none
+    }
+    else => none
+  }
+}
