@@ -18,15 +18,15 @@ pub data Genes {
 
 // A faster snap takes more energy.
 pub fn Genes.snap_cost(self) -> Int {
-  claim 2 <= result <= 8
+  claim 3 <= result <= 12
 
-  2 + 30 / @closing_time
+  3 + 45 / @closing_time
 }
 
 pub fn wild(edit dice: Dice) -> Genes {
   Genes {
-    memory: dice.between(25, 75),
-    closing_time: dice.between(16, 36),
+    memory: dice.between(28, 80),
+    closing_time: dice.between(13, 30),
     hairs: [dice.between(25, 70), dice.between(25, 70), dice.between(25, 70)],
     blush: dice.between(0, 100),
   }

@@ -1,8 +1,8 @@
 const quick = Genes { memory: 20, closing_time: 5, hairs: [80, 80, 80], blush: 100 }
 const slow = Genes { memory: 120, closing_time: 50, hairs: [10, 10, 10], blush: 0 }
 
-expect quick.snap_cost() == 8 and slow.snap_cost() == 2
-expect Genes { ..quick, closing_time: 15 }.snap_cost() == 4
+expect quick.snap_cost() == 12 and slow.snap_cost() == 3
+expect Genes { ..quick, closing_time: 15 }.snap_cost() == 6
 
 test "seedlings take after both parents, and mix their traits" {
   var dice = Dice(7)

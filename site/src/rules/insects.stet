@@ -7,11 +7,11 @@ import ./hairs { Spot }
 // clear.
 pub table Insect | plural: Str | meal: Int | flies: Bool | haunt: Int | roam: Size | reach: Int
     | pace: Size | steps: Int | bolt: Size {
-  gnat   | "gnats"   | 1  | true  | 78 | 16 | 16 | 16 | 6 | 60
-  fly    | "flies"   | 16 | true  | 70 | 16 | 24 | 19 | 6 | 15
-  moth   | "moths"   | 22 | true  | 56 | 26 | 27 | 32 | 4 | 19
-  spider | "spiders" | 18 | false | 44 | 14 | 22 | 42 | 4 | 27
-  beetle | "beetles" | 24 | false | 16 | 12 | 23 | 78 | 4 | 48
+  gnat   | "gnats"   | 1  | true  | 74 | 16 | 18 | 16 | 6 | 60
+  fly    | "flies"   | 16 | true  | 66 | 16 | 25 | 15 | 6 | 19
+  moth   | "moths"   | 22 | true  | 56 | 26 | 26 | 30 | 4 | 18
+  spider | "spiders" | 18 | false | 40 | 14 | 22 | 36 | 4 | 25
+  beetle | "beetles" | 24 | false | 18 | 14 | 24 | 66 | 4 | 44
 }
 
 pub type Activity = arriving | wandering | bolting | caught | leaving

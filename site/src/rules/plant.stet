@@ -1,0 +1,154 @@
+// A plant is three leaves that share one store of energy.
+import ./dice { Dice }
+import ./genes { Genes }
+import ./hairs { Hair }
+import ./insects { Insect }
+import ./leaf { Event, Leaf }
+
+pub const digestion_cost = 2
+pub const upkeep = 5
+pub const leaf_cost = 10
+pub const flower_cost = 25
+pub const energy_to_flower = 40
+pub const max_reserve = 100
+
+pub type LeafNumber = Int where 0 <= it < 3
+
+// Who a plant is, which is settled while it's still a seed. A wild one has no parents.
+pub data Seedling {
+  key id: Int,
+  name: Text,
+  genes: Genes,
+  generation: Int = 1,
+  parents: List<Text> = [],
+}
+
+// What has happened since the night.
+pub data Tally {
+  snaps: Int = 0,
+  rain_snaps: Int = 0,
+  digestions: Int = 0,
+  meals: Int = 0,
+  food: Int = 0,
+}
+
+pub type Plant {
+  pub readonly seedling: Seedling,
+  pub readonly leaves: [Leaf; 3],
+  pub readonly today: Tally = Tally {},
+  // The energy that it would have if nothing had happened today.
+  reserve: Int,
+  snaps_at_dawn: Int,
+}
+  // Every snap that a leaf has used today is in the tally, and so has been paid for.
+  claim @today.snaps == @snaps_at_dawn - snaps_left(@leaves)
+
+fn snaps_left(leaves: [Leaf; 3]) -> Int {
+  leaves[0].trap.snaps_left + leaves[1].trap.snaps_left + leaves[2].trap.snaps_left
+}
+
+pub fn Plant.new(seedling: Seedling, energy: Int) -> Plant {
+  leaves = [Leaf(), Leaf(), Leaf()]
+  Plant { seedling, leaves, reserve: energy, snaps_at_dawn: snaps_left(leaves) }
+}
+
+// The energy that its traps have used today.
+pub fn Plant.spent(self) -> Int {
+  claim result
+    == (@snaps_at_dawn - snaps_left(@leaves)) * @seedling.genes.snap_cost()
+      + @today.digestions * digestion_cost
+
+  @today.snaps * @seedling.genes.snap_cost() + @today.digestions * digestion_cost
+}
+
+// A reflex can't be held back, so this can go below zero.
+pub fn Plant.energy(self) -> Int { @reserve + @today.food - @spent() }
+
+fn Tally.count(edit self, event: Event?) {
+  match event {
+    some(:touch(touch)) => match touch.response {
+      :snapped => {
+        @snaps += 1
+        if touch.cause == :raindrop { @rain_snaps += 1 }
+      }
+      :began_digesting => @digestions += 1
+      else => {}
+    }
+    some(:meal(insect)) => {
+      @meals += 1
+      @food += insect.meal
+    }
+    else => {}
+  }
+}
+
+pub fn Plant.tickle(edit self, number: LeafNumber, hair: Hair, edit dice: Dice) {
+  // Only the leaf that's tickled can be worn by it.
+  claim every other in 0..3 { other == number or @leaves[other] == old @leaves[other] }
+
+  @today.count(@leaves[number].touch(hair, :tickle, edit dice))
+}
+
+// Lets one tick pass. In rain, each leaf has one chance in `drop_gap` of being hit.
+pub fn Plant.advance(edit self, drop_gap: Int?, edit dice: Dice) {
+  for number in 0..3 {
+    @today.count(@leaves[number].advance(@seedling.genes, edit dice))
+    if drop_gap is some(gap) and dice.one_in(gap) {
+      @today.count(@leaves[number].catch_drop(@seedling.genes, edit dice))
+    }
+  }
+}
+
+// The insect settles on any leaf that's open and empty, and passes by if there's none.
+pub fn Plant.welcome(edit self, insect: Insect, edit dice: Dice) {
+  first = dice.between(0, 2)
+  for offset in 0..3 {
+    number = (first + offset) % 3
+    if @leaves[number].is_free() { return @leaves[number].welcome(insect, edit dice) }
+  }
+}
+
+// Whether every visitor has gone, and no trap is still closed.
+pub fn Plant.is_settled(self) -> Bool {
+  @leaves.all(it => it.visitor is none and it.trap.phase is :open | :reopening | :spent)
+}
+
+pub fn Plant.can_flower(self) -> Bool { @energy() >= energy_to_flower }
+
+pub fn Plant.flower(edit self) {
+  require @can_flower()
+  claim @energy() == old @energy() - flower_cost
+
+  // Flowering never leaves a plant too weak to last the night.
+  claim @energy() > upkeep
+
+  @reserve -= flower_cost
+}
+
+// The night takes its upkeep, and each spent leaf is replaced if there's energy to spare. The plant
+// has starved if it's left with none. Returns the number of new leaves.
+pub fn Plant.sleep(edit self) -> Int {
+  // A leaf that's still alive gets no snaps back.
+  claim every i in 0..3 {
+    old @leaves[i].trap.phase == :spent or @leaves[i] == old @leaves[i]
+  }
+
+  claim @energy() == min(old @energy() - upkeep - result * leaf_cost, max_reserve)
+
+  // Growing a leaf is never what starves a plant.
+  claim (@energy() > 0) == (old @energy() > upkeep)
+
+  var left = @energy() - upkeep, grown = 0
+  for number in 0..3 {
+    if @leaves[number].trap.phase == :spent and left > leaf_cost {
+      @leaves[number] = Leaf()
+      left -= leaf_cost
+      grown += 1
+    }
+  }
+
+  @reserve = min(left, max_reserve)
+  @today = Tally {}
+  @snaps_at_dawn = snaps_left(@leaves)
+  grown
+}

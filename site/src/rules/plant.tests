@@ -1,0 +1,62 @@
+import ./ticks { per_second }
+
+// Each of its snaps costs 12.
+const keen = Seedling {
+  id: 1,
+  name: "Keen",
+  genes: Genes { memory: 150, closing_time: 5, hairs: [66, 66, 66], blush: 0 },
+}
+
+fn pass(edit plant: Plant, seconds: Int, edit dice: Dice, drop_gap: Int? = none) {
+  for _ in 0..seconds * per_second { plant.advance(drop_gap, edit dice) }
+}
+
+fn waste_snaps(edit plant: Plant, number: LeafNumber, count: Int) {
+  var dice = Dice(1)
+  for _ in 0..count {
+    plant.tickle(number, 0, edit dice)
+    plant.tickle(number, 0, edit dice)
+    pass(edit plant, 5, edit dice)
+  }
+}
+
+test "a fly pays for its snap and its digestion, with a little over" {
+  var plant = Plant(keen, 50), dice = Dice(1)
+  plant.welcome(:fly, edit dice)
+  pass(edit plant, 15, edit dice)
+  expect plant.today == Tally { snaps: 1, digestions: 1, meals: 1, food: 16 }
+  expect plant.energy() == 50 - 12 - 2 + 16
+}
+
+test "rain can use up every snap, and put a plant in debt" {
+  var plant = Plant(keen, 50), dice = Dice(1)
+  pass(edit plant, 40, edit dice, drop_gap: 1)
+  expect plant.today == Tally { snaps: 12, rain_snaps: 12 }
+  expect plant.energy() == 50 - 144
+}
+
+test "three insects take a leaf each, and a fourth passes by" {
+  var plant = Plant(keen, 50), dice = Dice(1)
+  for insect in [Insect.fly, :fly, :fly, :beetle] { plant.welcome(insect, edit dice) }
+  expect plant.leaves.all(it => it.visitor?.insect == Insect.fly)
+}
+
+test "a spent leaf is replaced overnight, and a worn one isn't" {
+  var plant = Plant(keen, 100)
+  waste_snaps(edit plant, 0, 4)
+  waste_snaps(edit plant, 1, 1)
+  expect plant.sleep() == 1
+  expect plant.leaves.map(it => it.trap.snaps_left) == [4, 3, 4]
+  expect plant.energy() == 100 - 60 - 5 - 10 and plant.today == Tally {}
+}
+
+test "a plant that can't afford a new leaf goes without" {
+  var plant = Plant(keen, 63)
+  waste_snaps(edit plant, 0, 4)
+  expect plant.sleep() == 0 and plant.energy() == 10
+}
+
+test "no more than a hundred is kept overnight" {
+  var plant = Plant(keen, 130)
+  expect plant.sleep() == 0 and plant.energy() == 100
+}
