@@ -8,7 +8,7 @@ import ./hairs { Spot }
 pub table Insect | plural: Str | meal: Int | flies: Bool | haunt: Int | roam: Size | reach: Int
     | pace: Size | steps: Int | bolt: Size {
   gnat   | "gnats"   | 1  | true  | 74 | 16 | 18 | 16 | 6 | 60
-  fly    | "flies"   | 16 | true  | 66 | 16 | 25 | 15 | 6 | 19
+  fly    | "flies"   | 20 | true  | 66 | 16 | 25 | 15 | 6 | 19
   moth   | "moths"   | 22 | true  | 56 | 26 | 26 | 30 | 4 | 18
   spider | "spiders" | 18 | false | 40 | 14 | 22 | 36 | 4 | 25
   beetle | "beetles" | 24 | false | 18 | 14 | 24 | 66 | 4 | 44

@@ -6,10 +6,10 @@ import ./insects { Insect }
 import ./leaf { Event, Leaf }
 
 pub const digestion_cost = 2
-pub const upkeep = 5
+pub const upkeep = 3
 pub const leaf_cost = 10
-pub const flower_cost = 25
-pub const energy_to_flower = 40
+pub const flower_cost = 20
+pub const energy_to_flower = 30
 pub const max_reserve = 100
 
 pub type LeafNumber = Int where 0 <= it < 3

@@ -24,8 +24,8 @@ test "a fly pays for its snap and its digestion, with a little over" {
   var plant = Plant(keen, 50), dice = Dice(1)
   plant.welcome(:fly, edit dice)
   pass(edit plant, 15, edit dice)
-  expect plant.today == Tally { snaps: 1, digestions: 1, meals: 1, food: 16 }
-  expect plant.energy() == 50 - 12 - 2 + 16
+  expect plant.today == Tally { snaps: 1, digestions: 1, meals: 1, food: 20 }
+  expect plant.energy() == 50 - 12 - 2 + 20
 }
 
 test "rain can use up every snap, and put a plant in debt" {
@@ -47,11 +47,11 @@ test "a spent leaf is replaced overnight, and a worn one isn't" {
   waste_snaps(edit plant, 1, 1)
   expect plant.sleep() == 1
   expect plant.leaves.map(it => it.trap.snaps_left) == [4, 3, 4]
-  expect plant.energy() == 100 - 60 - 5 - 10 and plant.today == Tally {}
+  expect plant.energy() == 100 - 60 - 3 - 10 and plant.today == Tally {}
 }
 
 test "a plant that can't afford a new leaf goes without" {
-  var plant = Plant(keen, 63)
+  var plant = Plant(keen, 61)
   waste_snaps(edit plant, 0, 4)
   expect plant.sleep() == 0 and plant.energy() == 10
 }

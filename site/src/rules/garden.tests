@@ -1,0 +1,75 @@
+import ./ticks { per_second }
+
+fn play_day(edit garden: Garden) -> List<Outcome> {
+  garden.open_window()
+  garden.run_until_night()
+  garden.evening?.outcomes else panic("the day had no evening")
+}
+
+test "nothing comes in until the window is opened" {
+  var garden = Garden(1)
+  for _ in 0..60 * per_second { garden.advance() }
+  expect garden.day == 1
+  expect garden.pots.all(it => (it.plant?.leaves.all(leaf => leaf.log.is_empty()) else true))
+}
+
+test "opening the window twice doesn't start the day again" {
+  var garden = Garden(1)
+  garden.open_window()
+  garden.advance()
+  garden.open_window()
+  expect garden.clock == 1
+}
+
+test "the first day's shower falls from the 22nd second until the 34th" {
+  var garden = Garden(1), wet_seconds = List<Int>()
+  garden.open_window()
+  for tick in 0..day_length {
+    if tick % per_second == 0 and garden.rain() == :shower { wet_seconds.push(tick / per_second) }
+    garden.advance()
+  }
+
+  expect wet_seconds == List.filled_by(12, i => 22 + i)
+}
+
+test "there are two umbrellas" {
+  var garden = Garden(1)
+  expect [0, 1, 2, 0, 2].map(number => garden.toggle_umbrella(number))
+    == [true, true, false, true, true]
+  expect garden.pots.map(it => it.has_umbrella) == [false, true, true, false]
+}
+
+test "rain never snaps a trap that's under an umbrella" {
+  var rain_snaps = [0; 3]
+  for seed in 0..10 {
+    var garden = Garden(u32(seed))
+    _ = garden.toggle_umbrella(0)
+    for number, outcome in play_day(edit garden) { rain_snaps[number] += outcome.tally.rain_snaps }
+  }
+
+  expect rain_snaps[0] == 0 and rain_snaps[1] > 0 and rain_snaps[2] > 0
+}
+
+test "the evening's figures add up" {
+  for seed in 0..10 {
+    var garden = Garden(u32(seed))
+    garden.set_lure(0, :moss)
+    for outcome in play_day(edit garden) {
+      expect outcome.energy == 60 + outcome.tally.food - outcome.spent - outcome.overnight
+    }
+
+    expect garden.day == 2 and garden.clock is none
+  }
+}
+
+test "a plant that's tickled out of all its energy starves in the night" {
+  var garden = Garden(1)
+  for tick in 0..30 * per_second {
+    for leaf in 0..3 { garden.tickle(0, leaf, 0) }
+    garden.advance()
+  }
+
+  for _ in 0..10 * per_second { garden.advance() }
+  expect play_day(edit garden)[0].energy < 0
+  expect garden.pots[0].plant is none and garden.pots[1].plant is not none
+}

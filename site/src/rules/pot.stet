@@ -1,0 +1,35 @@
+// A place on the sill, and what reaches the plant that stands there.
+import ./dice { Dice }
+import ./insects { Insect }
+import ./plant { Plant }
+import ./seasons { Rain, Season }
+
+pub table Lure | title: Str | draws: Insect {
+  honey        | "Honey"    | :fly
+  lantern      | "Lantern"  | :moth
+  moss         | "Moss"     | :spider
+  apple        | "Apple"    | :beetle
+}
+
+pub data Pot { plant: Plant? = none, lure: Lure? = none, has_umbrella: Bool = false }
+
+// The visits that this pot would get from an insect in ten days like this moment.
+pub fn Pot.traffic(self, insect: Insect, season: Season, is_raining: Bool) -> Int {
+  if insect.flies and (is_raining or @has_umbrella) { return 0 }
+  usual = seasons.abundance(season, insect)
+  lure = @lure else return usual
+  if lure.draws == insect { usual * 3 } else if insect == :gnat { usual * 2 } else { usual }
+}
+
+// Gives each insect its chance to arrive in this tick.
+pub fn Pot.admit_insects(edit self, season: Season, is_raining: Bool, edit dice: Dice) {
+  for insect in Insect.all {
+    if dice.between(1, 10 * seasons.day_length) > @traffic(insect, season, is_raining) { continue }
+    if edit @plant is some(host) { host.welcome(insect, edit dice) }
+  }
+}
+
+pub fn Pot.advance(edit self, rain: Rain?, edit dice: Dice) {
+  drop_gap = if @has_umbrella { none } else { rain?.drop_gap }
+  if edit @plant is some(host) { host.advance(drop_gap, edit dice) }
+}
