@@ -15,7 +15,7 @@ pub type Cause = raindrop | tickle | visitor(Insect)
 pub data Touch { cause: Cause, hair: Hair, charge: Int, response: Response }
 
 pub type Event = touch(Touch) | splash(Spot) | escape(Insect) | slip(Insect) | meal(Insect)
-pub data Entry { at: Int, event: Event }
+pub data Entry { key number: Int, at: Int, event: Event }
 
 pub type Leaf {
   pub readonly trap: Trap = Trap(),
@@ -33,7 +33,7 @@ pub fn snaps_in(event: Event?) -> Int {
 }
 
 fn Leaf.record(edit self, event: Event) -> Event {
-  @log.push(Entry { at: @now, event })
+  @log.push(Entry { number: (@log.last()?.number else 0) + 1, at: @now, event })
   event
 }
 

@@ -1,0 +1,44 @@
+// The game in play, and the clock that drives it.
+import ./rules/garden { Garden, PotNumber }
+import ./rules/plant { LeafNumber }
+import ./rules/ticks { tick_ms }
+
+pub var garden = Garden(u32(Random.below(1_000_000_000)))
+pub var is_paused = false
+pub var is_fast = false
+
+// The leaf that's under the lens.
+pub var watched_pot: PotNumber = 0
+pub var watched_leaf: LeafNumber = 1
+
+const fast_speed = 3.0
+
+// Runs for as long as the sill is on screen. A hidden tab gets no frames, so the day waits for it.
+pub fn keep_time() {
+  var last_frame = await Window.next_frame(), owed_ms = 0.0
+  loop {
+    now = await Window.next_frame()
+    speed = if @is_fast and @garden.clock is not none { fast_speed } else { 1.0 }
+    owed_ms += min(now - last_frame, 250.0) * speed
+    last_frame = now
+    while owed_ms >= F64(tick_ms) {
+      owed_ms -= F64(tick_ms)
+      @garden.advance()
+    }
+  }
+}
+
+// Starts the day, or pauses or resumes one that has begun.
+pub fn play_or_pause() {
+  @is_paused = @garden.clock is not none and not @is_paused
+  @garden.open_window()
+}
+
+pub fn toggle_speed() { @is_fast = not @is_fast }
+
+pub fn skip_to_night() {
+  @garden.run_until_night()
+  @is_paused = false
+}
+
+pub fn watch(pot: PotNumber, leaf: LeafNumber) { (@watched_pot, @watched_leaf) = (pot, leaf) }

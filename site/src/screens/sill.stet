@@ -1,0 +1,65 @@
+// The main screen: the window, and the controls for the day.
+import ../art/plants
+import ../art/scenery { Light }
+import ../game
+import ../rules/garden { Garden }
+import ../rules/seasons { day_length }
+import ./day_bar { DayBar }
+
+const pot_spacing = scenery.width / 4
+const soil_level = scenery.sill_top - 66
+
+pub view Sill() {
+  task run_clock {
+    run while not game.is_paused
+
+    await game.keep_time()
+  }
+
+  <div class="sill">
+    <section class="window-side" aria-label="The sill">
+      <DayBar/>
+      <Scene/>
+    </section>
+  </div>
+}
+
+fn light_of(garden: Garden) -> Light {
+  clock = garden.clock else return :dawn
+  if garden.rain() is not none { return :overcast }
+  if clock > day_length * 7 / 8 { :dusk } else { :noon }
+}
+
+view Scene() {
+  live hour = F64(game.garden.clock else 0) / F64(day_length)
+
+  <svg
+    class="scene"
+    class.paused={game.is_paused}
+    viewBox="0 0 {scenery.width} {scenery.height}"
+    role="img"
+    aria-label="Four pots on a windowsill"
+  >
+    <scenery.Outdoors season={game.garden.season()} light={light_of(game.garden)} hour={@hour}/>
+    <scenery.Frame is_open={game.garden.clock is not none}/>
+    for number in 0..4 {
+      pot = game.garden.pots[number]
+      center = number * pot_spacing + pot_spacing / 2
+      if game.garden.rain() is some(rain) {
+        depth = if pot.has_umbrella {
+          soil_level - plants.umbrella_height
+        } else {
+          scenery.sill_top
+        }
+        <scenery.Rainfall rain={rain} center={center} depth={depth}/>
+      }
+      <g class="potted" transform="translate({center} {soil_level})">
+        <plants.Potted
+          pot={pot}
+          watched={if game.watched_pot == number { game.watched_leaf } else { none }}
+          on.pick={game.watch(number, value)}
+        />
+      </g>
+    }
+  </svg>
+}
