@@ -1,5 +1,6 @@
 // The game in play, and the clock that drives it.
 import ./rules/garden { Garden, PotNumber }
+import ./rules/hairs { Hair }
 import ./rules/plant { LeafNumber }
 import ./rules/ticks { tick_ms }
 
@@ -10,7 +11,9 @@ pub var is_fast = false
 // The leaf that's under the lens.
 pub var watched_pot: PotNumber = 0
 pub var watched_leaf: LeafNumber = 1
+pub var is_following = true
 
+pub const middle_hair: Hair = 4
 const fast_speed = 3.0
 
 // Runs for as long as the sill is on screen. A hidden tab gets no frames, so the day waits for it.
@@ -25,6 +28,8 @@ pub fn keep_time() {
       owed_ms -= F64(tick_ms)
       @garden.advance()
     }
+
+    if @is_following { follow_insects() }
   }
 }
 
@@ -42,3 +47,17 @@ pub fn skip_to_night() {
 }
 
 pub fn watch(pot: PotNumber, leaf: LeafNumber) { (@watched_pot, @watched_leaf) = (pot, leaf) }
+
+pub fn follow(is_on: Bool) { @is_following = is_on }
+
+// Moves the lens to a leaf of the same plant that an insect is landing on. It never leaves a leaf
+// in the middle of a visit or a tickle.
+fn follow_insects() {
+  host = @garden.pots[@watched_pot].plant else return
+  if not host.leaves[@watched_leaf].is_quiet() { return }
+  @watched_leaf = host.leaves.find_where(it => it.visitor?.activity == :arriving) else return
+}
+
+pub fn tickle(hair: Hair) {
+  if not @is_paused { @garden.tickle(@watched_pot, @watched_leaf, hair) }
+}

@@ -43,6 +43,7 @@ view Stalked(leaf: Leaf, genes: Genes, number: LeafNumber, is_watched: Bool, on.
 
   <g
     class="leaf"
+    data-leaf={number}
     class.spent={leaf.trap.phase == :spent}
     transform="rotate({poses[number].0})"
     on.click={on.pick()}

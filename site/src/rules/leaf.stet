@@ -6,7 +6,8 @@ import ./insects { Insect, Visitor }
 import ./ticks { per_second }
 import ./trap { Response, Trap }
 
-pub const log_span = 8 * per_second
+// The log goes back far enough for the longest memory to have faded to nothing.
+pub const log_span = 30 * per_second
 pub const drop_reach = 19
 
 pub type Cause = raindrop | tickle | visitor(Insect)
@@ -133,4 +134,9 @@ fn Leaf.move_visitor(edit self, genes: Genes, edit dice: Dice) -> Event? {
     }
     else => none
   }
+}
+
+// Whether nobody is on it, and nothing has happened to it for a couple of seconds.
+pub fn Leaf.is_quiet(self) -> Bool {
+  @visitor is none and not @log.any(entry => @now - entry.at < 2 * per_second)
 }

@@ -67,7 +67,7 @@ test "rain snaps a trap, but never makes it digest" {
 test "a trap that's tickled into digesting gets no meal, and a visitor on its way turns back" {
   var leaf = Leaf(), dice = Dice(1)
   leaf.welcome(:fly, edit dice)
-  for tick in 0..10 * per_second {
+  for tick in 0..log_span + per_second {
     if tick < 10 { _ = leaf.touch(0, :tickle, edit dice) }
     if tick == 10 { expect leaf.trap.phase == :digesting }
     expect leaf.advance(keen, edit dice) is none

@@ -5,6 +5,7 @@ import ../game
 import ../rules/garden { Garden }
 import ../rules/seasons { day_length }
 import ./day_bar { DayBar }
+import ./lens { Lens }
 
 const pot_spacing = scenery.width / 4
 const soil_level = scenery.sill_top - 66
@@ -21,6 +22,7 @@ pub view Sill() {
       <DayBar/>
       <Scene/>
     </section>
+    <Lens/>
   </div>
 }
 
@@ -53,7 +55,7 @@ view Scene() {
         }
         <scenery.Rainfall rain={rain} center={center} depth={depth}/>
       }
-      <g class="potted" transform="translate({center} {soil_level})">
+      <g data-pot={number} transform="translate({center} {soil_level})">
         <plants.Potted
           pot={pot}
           watched={if game.watched_pot == number { game.watched_leaf } else { none }}

@@ -1,0 +1,79 @@
+import test_tabs { BrowserTab, css, open_tab, wait }
+
+with test_tabs
+
+fn caption(tab: BrowserTab) -> Text { tab.texts(css(".caption")).join("|") }
+
+fn charge(tab: BrowserTab) -> F64 {
+  (number, _) = tab.texts(css(".charge"))[0].cut(' ')
+  number.to_float() else panic("the charge isn't a number")
+}
+
+test "one tickle gives a charge that halves in the plant's memory, and costs nothing" {
+  tab = open_tab("/")
+  expect tab.texts(css(".reflexes dd")) == ["1.10 s", "0.42 s", "5 energy"]
+  tab.click("Tickle")
+  expect charge(tab) == 10.0 and caption(tab) == "One more touch now will snap it."
+  wait(1100ms)
+  expect 4.9 <= charge(tab) <= 5.2
+  wait(1s)
+  expect caption(tab) == "It's forgetting. One touch wouldn't be enough now."
+  tab.click("Tickle")
+  expect tab.is_visible("Middle leaf, 4 snaps left")
+}
+
+test "two quick tickles use one snap of that leaf alone, and it reopens without digesting" {
+  tab = open_tab("/")
+  tab.click(css(`[data-hair="0"]`))
+  wait(800ms)
+  tab.click(css(`[data-hair="5"]`))
+  expect caption(tab) == "Snap! A tickle set it off."
+  expect tab.is_visible("Left leaf, 4 snaps left") and tab.is_visible("Middle leaf, 3 snaps left")
+  expect tab.count(css(".lens .pips .used")) == 1 and tab.count(css(".lens .scar")) == 1
+  wait(3s)
+  expect caption(tab) == "Reopening, with 3 snaps left."
+}
+
+test "three more tickles inside start digestion" {
+  tab = open_tab("/")
+  tab.double_click("Tickle")
+  wait(1s)
+  tab.double_click("Tickle")
+  expect caption(tab) == "A tickle set it off. Touches inside: 2 of 3."
+  tab.click("Tickle")
+  expect caption(tab).starts_with("Digesting nothing at all.")
+  expect tab.count(css(".struggle")) == 3 and tab.count(css(".mark .feather")) == 5
+}
+
+test "the chart draws a touch at two thirds of the threshold, and a snap above it" {
+  tab = open_tab("/")
+  expect tab.attribute(css(".threshold"), "y1") == "40"
+  expect tab.attribute(css(".trace"), "points") == "10,100.0 310,100.0"
+  tab.double_click("Tickle")
+  expect tab.attribute(css(".trace"), "points") == "10,100.0 310,100.0 310,60.0 310,20.0 310,100.0"
+}
+
+test "the hairs are drawn where the plant's genes put them" {
+  tab = open_tab("/")
+  for place in ["-34 -42", "-52 0", "-44 42", "34 -42", "52 0", "44 42"] {
+    expect tab.count(css(".lens .hair[transform='translate({place})']")) == 1
+  }
+}
+
+test "a leaf that's picked on the sill goes under the lens" {
+  tab = open_tab("/")
+  tab.click(css("[data-pot='1'] [data-leaf='2']"))
+  expect tab.texts(css(".lens h2")) == ["Darwin"]
+  tab.double_click("Tickle")
+  expect tab.is_visible("Right leaf, 3 snaps left")
+  expect tab.count(css(".scene .closing")) == 1
+  expect tab.count(css("[data-pot='1'] [data-leaf='2'] .closing")) == 1
+}
+
+test "nothing can be tickled while the day is paused" {
+  tab = open_tab("/")
+  tab.click("Open the window")
+  tab.click("Pause")
+  tab.click(css(`[data-hair="0"]`))
+  expect tab.is_disabled("Tickle") and charge(tab) == 0.0
+}
