@@ -1,6 +1,9 @@
+import widgets/toasts
+import widgets/tooltips
 import ./art/traps
 import ./game
 import ./rules/seasons
+import ./screens/evening { EveningReport }
 import ./screens/sill { Sill }
 
 view Page() {
@@ -11,6 +14,9 @@ view Page() {
       <Calendar day={game.garden.day}/>
     </header>
     <main><Sill/></main>
+    if game.garden.evening is some(evening) { <EveningReport evening={evening}/> }
+    <toasts.ToastList/>
+    <tooltips.Tooltips/>
   </div>
 }
 

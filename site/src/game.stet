@@ -1,7 +1,9 @@
 // The game in play, and the clock that drives it.
+import widgets/toasts
 import ./rules/garden { Garden, PotNumber }
 import ./rules/hairs { Hair }
 import ./rules/plant { LeafNumber }
+import ./rules/pot { Lure }
 import ./rules/ticks { tick_ms }
 
 pub var garden = Garden(u32(Random.below(1_000_000_000)))
@@ -61,3 +63,11 @@ fn follow_insects() {
 pub fn tickle(hair: Hair) {
   if not @is_paused { @garden.tickle(@watched_pot, @watched_leaf, hair) }
 }
+
+pub fn set_lure(pot: PotNumber, lure: Lure?) { @garden.set_lure(pot, lure) }
+
+pub fn toggle_umbrella(pot: PotNumber) {
+  if not @garden.toggle_umbrella(pot) { toasts.show("Both umbrellas are up. Take one down first.") }
+}
+
+pub fn dismiss_evening() { @garden.dismiss_evening() }

@@ -16,3 +16,18 @@
 .pole { stroke: #6b4a2b; stroke-width: 3; stroke-linecap: round }
 .canopy { fill: #2f7792 }
 .stripe { fill: #f6efdc }
+
+.notice { font-size: 16px; font-weight: 700; text-anchor: middle; fill: #3b3226; stroke: #fffdf4; stroke-width: 4; stroke-linejoin: round; paint-order: stroke; pointer-events: none }
+.notice.wet { fill: #1c6196 }
+.notice.bad { fill: #a52a2a }
+.notice.good { fill: #1f6e2c; font-size: 19px }
+
+@media (prefers-reduced-motion: no-preference) {
+  .notice { animation: float-up 2s ease-out forwards }
+}
+
+@keyframes float-up {
+  from { translate: 0 12px }
+  75% { opacity: 1 }
+  to { translate: 0 -10px; opacity: 0 }
+}

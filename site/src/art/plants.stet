@@ -1,9 +1,11 @@
 // A pot on the sill, with its plant, its lure and its umbrella. The origin is the middle of its
 // soil.
+import math { pi }
 import ../rules/genes { Genes }
-import ../rules/leaf { Leaf }
+import ../rules/leaf { Event, Leaf }
 import ../rules/plant { LeafNumber }
 import ../rules/pot { Lure, Pot }
+import ../rules/ticks { per_second }
 import ./traps
 
 pub const umbrella_height = 246
@@ -27,6 +29,13 @@ pub view Potted(pot: Pot, watched: LeafNumber?, on.pick: LeafNumber) {
         number={number}
         is_watched={watched == number}
         on.pick={on.pick(number)}
+      />
+    }
+    for number in 0..3 {
+      <Notices
+        leaf={plant.leaves[number]}
+        number={number}
+        snap_cost={plant.seedling.genes.snap_cost()}
       />
     }
   }
@@ -58,6 +67,42 @@ view Stalked(leaf: Leaf, genes: Genes, number: LeafNumber, is_watched: Bool, on.
       <traps.LiveTrap leaf={leaf} genes={genes}/>
     </g>
   </g>
+}
+
+data Notice { text: Text, tone: Literal }
+
+fn notice_of(event: Event, snap_cost: Int) -> Notice? {
+  match event {
+    :touch(touch) if touch.response == :snapped => if touch.cause == :raindrop {
+      Notice { text: "Rain! −{snap_cost}", tone: "wet" }
+    } else {
+      Notice { text: "Snap −{snap_cost}", tone: "plain" }
+    }
+    :escape(_) => Notice { text: "Got away", tone: "bad" }
+    :slip(_) => Notice { text: "Slipped out", tone: "bad" }
+    :meal(insect) => Notice { text: "+{insect.meal} {insect.name}", tone: "good" }
+    else => none
+  }
+}
+
+// The leaf's latest news floats up from it for a moment.
+view Notices(leaf: Leaf, number: LeafNumber, snap_cost: Int) {
+  live angle = F64(poses[number].0) * pi / 180.0
+  live reach = F64(poses[number].1 + 30)
+  live latest = leaf.log.last_where(entry => notice_of(entry.event, snap_cost) is not none)
+
+  if @latest is some(entry)
+      and leaf.now - entry.at < 2 * per_second
+      and notice_of(entry.event, snap_cost) is some(notice) {
+    <text
+      class="notice {notice.tone}"
+      key={entry.number}
+      x={@reach * @angle.sin()}
+      y={-@reach * @angle.cos() - 42.0}
+    >
+      {notice.text}
+    </text>
+  }
 }
 
 view Umbrella() {

@@ -6,14 +6,16 @@
 .noon { --zenith: #7dbbe8; --horizon: #e3f3f3; --sun: #fff7c9; --cloud: #ffffff }
 .overcast { --zenith: #5f7284; --horizon: #b6c3c8; --sun: #dfe4e000; --cloud: #798897; --shade: 24% }
 .dusk { --zenith: #5f5f9c; --horizon: #f8b482; --sun: #ffd592; --cloud: #e6b4b8; --shade: 28% }
+.night { --zenith: #10163a; --horizon: #3c4478; --sun: #f1f0e2; --cloud: #4a5280; --shade: 78% }
 
 .outdoors :is(stop, path, circle, g) { transition: stop-color 2s, fill 2s, opacity 2s }
 .zenith { stop-color: var(--zenith) }
 .horizon { stop-color: var(--horizon) }
 .sun circle { fill: var(--sun) }
 .cloud { fill: var(--cloud); opacity: 0.85 }
-.rain-clouds { opacity: 0 }
-.overcast .rain-clouds { opacity: 1 }
+.stars { fill: #fff }
+.rain-clouds, .stars { opacity: 0 }
+.overcast .rain-clouds, .night .stars { opacity: 1 }
 .far-hills { fill: color-mix(in srgb, var(--far), #33415c var(--shade, 0%)) }
 .near-hills { fill: color-mix(in srgb, var(--near), #33415c var(--shade, 0%)) }
 .hedge { fill: color-mix(in srgb, var(--hedge), #33415c var(--shade, 0%)) }

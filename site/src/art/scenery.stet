@@ -6,7 +6,7 @@ pub const width = 880
 pub const height = 420
 pub const sill_top = 392
 
-pub type Light = dawn | noon | overcast | dusk
+pub type Light = dawn | noon | overcast | dusk | night
 
 // `hour` runs from 0 at dawn to 1 at dusk.
 pub view Outdoors(season: Season, light: Light, hour: F64) {
@@ -22,6 +22,11 @@ pub view Outdoors(season: Season, light: Light, hour: F64) {
     >
       <circle r="52" opacity="0.22"/>
       <circle r="28"/>
+    </g>
+    <g class="stars">
+      for i in 0..36 {
+        <circle cx={i * 211 % width} cy={20 + i * i * 17 % 190} r={1.0 + F64(i % 3) * 0.4}/>
+      }
     </g>
     <Cloud x={110} y={72} size={0.9}/>
     <Cloud x={730} y={92} size={1.1}/>

@@ -113,7 +113,9 @@ fn Garden.end_day(edit self) {
   for number in 0..4 {
     edit sleeper = @pots[number].plant else continue
     outcome = pass_night(edit sleeper)
-    if outcome.energy <= 0 { @pots[number].plant = none }
+
+    // Its umbrella comes down too, so that another plant can have it.
+    if outcome.energy <= 0 { @pots[number] = Pot {} }
     outcomes.push(outcome)
   }
 

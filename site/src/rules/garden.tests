@@ -64,6 +64,7 @@ test "the evening's figures add up" {
 
 test "a plant that's tickled out of all its energy starves in the night" {
   var garden = Garden(1)
+  _ = garden.toggle_umbrella(0)
   for tick in 0..30 * per_second {
     for leaf in 0..3 { garden.tickle(0, leaf, 0) }
     garden.advance()
@@ -71,5 +72,5 @@ test "a plant that's tickled out of all its energy starves in the night" {
 
   for _ in 0..10 * per_second { garden.advance() }
   expect play_day(edit garden)[0].energy < 0
-  expect garden.pots[0].plant is none and garden.pots[1].plant is not none
+  expect garden.pots[0] == Pot {} and garden.pots[1].plant is not none
 }

@@ -6,6 +6,7 @@ import ../rules/garden { Garden }
 import ../rules/seasons { day_length }
 import ./day_bar { DayBar }
 import ./lens { Lens }
+import ./pot_card { PotCard }
 
 const pot_spacing = scenery.width / 4
 const soil_level = scenery.sill_top - 66
@@ -21,12 +22,18 @@ pub view Sill() {
     <section class="window-side" aria-label="The sill">
       <DayBar/>
       <Scene/>
+      <div class="pot-cards">
+        for number in 0..4 {
+          <PotCard number={number} pot={game.garden.pots[number]}/>
+        }
+      </div>
     </section>
     <Lens/>
   </div>
 }
 
 fn light_of(garden: Garden) -> Light {
+  if garden.evening is not none { return :night }
   clock = garden.clock else return :dawn
   if garden.rain() is not none { return :overcast }
   if clock > day_length * 7 / 8 { :dusk } else { :noon }

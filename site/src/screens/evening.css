@@ -1,0 +1,7 @@
+.evening { width: min(44rem, 100vw - 1.5rem); max-width: none }
+h2 { font-size: 1.6rem; font-style: italic }
+.gain { color: var(--meal) }
+.loss { color: var(--cost) }
+.night-news { margin: 0; padding: 0; list-style: none }
+.night-news:empty { display: none }
+.small-print { font-size: 0.85rem; color: var(--muted-foreground) }

@@ -1,0 +1,59 @@
+import test_tabs { BrowserTab, css, open_tab, wait }
+
+with test_tabs
+
+fn card(tab: BrowserTab, number: Int, part: Str) -> Text {
+  tab.texts(css("[data-card='{number}'] {part}")).join("|")
+}
+
+test "a snap takes its cost from that plant alone, and says so on the sill" {
+  tab = open_tab("/")
+  tab.click("Darwin")
+  tab.double_click("Tickle")
+  expect tab.texts(css(".energy")) == ["60 energy", "54 energy", "60 energy"]
+  expect card(tab, 1, ".today") == "0 meals from 1 snap today"
+  expect tab.texts(css(".scene .notice")) == ["Snap −6"]
+}
+
+test "a pot has one lure at a time, and pressing it again puts it away" {
+  tab = open_tab("/")
+  tab.click("Honey for Darwin")
+  tab.click("Apple for Darwin")
+  expect tab.texts(css(".luring")) == ["No lure set out", "Apple draws beetles", "No lure set out"]
+  expect tab.count(css(".scene .lure")) == 1 and tab.count(css("[data-pot='1'] .lure")) == 1
+  tab.click("Apple for Darwin")
+  expect tab.count(css(".scene .lure")) == 0
+}
+
+test "a third umbrella is refused until one is taken down" {
+  tab = open_tab("/")
+  for name in ["Audrey", "Darwin", "Mabel"] { tab.click("Umbrella for {name}") }
+  expect tab.is_visible("Both umbrellas are up. Take one down first.")
+  expect tab.count(css("[data-pot='2'] .canopy")) == 0
+  tab.click("Umbrella for Audrey")
+  tab.click("Umbrella for Mabel")
+  expect tab.count(css(".canopy")) == 2 and tab.count(css("[data-pot='2'] .canopy")) == 1
+}
+
+test "a day that's left to run brings rain, and then night" {
+  tab = open_tab("/")
+  tab.set_frame_rate(4)
+  tab.click("Faster")
+  tab.click("Open the window")
+  expect tab.count(css(".rainfall")) == 0
+  wait(9s)
+  expect tab.count(css(".rainfall")) == 4
+  wait(12s)
+  expect tab.is_visible("Night falls")
+  tab.press("escape")
+  expect tab.texts(css(".calendar")) == ["Spring, day 2 of 4 · Year 1"]
+}
+
+test "skipping a paused day leaves the next morning running" {
+  tab = open_tab("/")
+  tab.click("Open the window")
+  tab.click("Pause")
+  tab.click("Skip to night")
+  tab.click("Back to the sill")
+  expect tab.is_enabled("Tickle") and tab.is_disabled("Skip to night")
+}
