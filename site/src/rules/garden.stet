@@ -5,9 +5,11 @@ import ./hairs { Hair }
 import ./plant { LeafNumber, Plant, Seedling, Tally }
 import ./pot { Lure, Pot }
 import ./seasons { Day, Rain, Season, Spell, day_length }
+import ./tray { Tray }
 
 pub const umbrellas = 2
 const founders_energy = 60
+pub const seedling_energy = 25
 
 pub type PotNumber = Int where 0 <= it < 4
 pub type Clock = Int where 0 <= it <= day_length
@@ -25,6 +27,14 @@ pub data Outcome {
 
 pub data Evening { day: Day, outcomes: List<Outcome> }
 
+pub table Refusal | reason: Str {
+  window_open     | "The window is open. Sowing and potting wait for the morning."
+  sown_today      | "You've sown today. There's time for one sowing each morning."
+  needs_two       | "Pick two plants to cross."
+  too_weak        | "A plant needs more energy to flower."
+  no_seedling     | "That seedling has left the tray."
+}
+
 pub type Garden {
   pub readonly pots: [Pot; 4],
   pub readonly day: Day = 1,
@@ -33,6 +43,8 @@ pub type Garden {
   pub readonly spell: Spell?,
   // The report on the day before, until it has been read.
   pub readonly evening: Evening? = none,
+  pub readonly tray: Tray,
+  pub readonly has_sown_today: Bool = false,
   seed: u32,
   dice: Dice,
 }
@@ -41,16 +53,16 @@ pub type Garden {
 // Each founder is a passable start for one of the three seasons.
 pub fn Garden.new(seed: u32) -> Garden {
   pots = [
-    founder(1, "Audrey", Genes { memory: 55, closing_time: 21, hairs: [34, 52, 44], blush: 80 }),
-    founder(2, "Darwin", Genes { memory: 30, closing_time: 15, hairs: [66, 44, 60], blush: 45 }),
-    founder(3, "Mabel", Genes { memory: 72, closing_time: 29, hairs: [44, 24, 36], blush: 10 }),
+    founder(1, Genes { memory: 55, closing_time: 21, hairs: [34, 52, 44], blush: 80 }),
+    founder(2, Genes { memory: 30, closing_time: 15, hairs: [66, 44, 60], blush: 45 }),
+    founder(3, Genes { memory: 72, closing_time: 29, hairs: [44, 24, 36], blush: 10 }),
     Pot {},
   ]
-  Garden { pots, spell: seasons.forecast(seed, 1), seed, dice: Dice(seed) }
+  Garden { pots, spell: seasons.forecast(seed, 1), tray: Tray(4), seed, dice: Dice(seed) }
 }
 
-fn founder(id: Int, name: Str, inherited: Genes) -> Pot {
-  Pot { plant: Plant(Seedling { id, name, genes: inherited }, founders_energy) }
+fn founder(id: tray.Id, inherited: Genes) -> Pot {
+  Pot { plant: Plant(Seedling { id, name: tray.name_for(id), genes: inherited }, founders_energy) }
 }
 
 pub fn Garden.season(self) -> Season { seasons.season_of(@day) }
@@ -122,6 +134,7 @@ fn Garden.end_day(edit self) {
   @evening = Evening { day: @day, outcomes }
   @day += 1
   @clock = none
+  @has_sown_today = false
   @spell = seasons.forecast(@seed, @day)
 }
 
@@ -131,4 +144,55 @@ fn pass_night(edit sleeper: Plant) -> Outcome {
   energy = sleeper.energy()
   (id, name) = (sleeper.seedling.id, sleeper.seedling.name)
   Outcome { id, name, tally, spent, overnight: at_dusk - energy, new_leaves, energy }
+}
+
+// Why nothing can be sown now, if that's so.
+pub fn Garden.sowing_refusal(self) -> Refusal? {
+  if @clock is not none { :window_open } else if @has_sown_today { :sown_today } else { none }
+}
+
+// Wild seed costs nothing, so a sill where everything has died can always start again.
+pub fn Garden.sow_wild(edit self) {
+  claim succeeds == (old @clock is none and not old @has_sown_today)
+
+  if @sowing_refusal() is some(refusal) { fail refusal }
+  @tray.sow_wild(edit @dice)
+  @has_sown_today = true
+}
+
+pub fn Garden.cross(edit self, first: PotNumber, second: PotNumber) {
+  // A cross that's refused costs nothing, and one that isn't costs each parent one flowering.
+  claim if fails { identical(self, old self) }
+  claim if succeeds {
+    every number in 0..4 {
+      paid = if number == first or number == second { plant.flower_cost } else { 0 }
+      energy_in(@pots[number]) == energy_in(old @pots[number]) - paid
+    }
+  }
+
+  if @sowing_refusal() is some(refusal) { fail refusal }
+  if first == second { fail Refusal.needs_two }
+  var mother = @pots[first].plant else fail Refusal.needs_two
+  var father = @pots[second].plant else fail Refusal.needs_two
+  if not mother.can_flower() or not father.can_flower() { fail Refusal.too_weak }
+
+  mother.flower()
+  father.flower()
+  @tray.sow_cross(mother.seedling, father.seedling, edit @dice)
+  @pots[first].plant = mother
+  @pots[second].plant = father
+  @has_sown_today = true
+}
+
+spec fn energy_in(place: Pot) -> Int { place.plant?.energy() else 0 }
+
+// Whatever was in the pot goes on the compost.
+pub fn Garden.pot_seedling(edit self, id: Int, number: PotNumber) {
+  claim every other in 0..4 {
+    (succeeds and other == number) or @pots[other] == old @pots[other]
+  }
+
+  if @clock is not none { fail Refusal.window_open }
+  seedling = @tray.lift(id) else fail Refusal.no_seedling
+  @pots[number].plant = Plant(seedling, seedling_energy)
 }

@@ -74,3 +74,34 @@ test "a plant that's tickled out of all its energy starves in the night" {
   expect play_day(edit garden)[0].energy < 0
   expect garden.pots[0] == Pot {} and garden.pots[1].plant is not none
 }
+
+test "a cross costs each parent 20, and there's one sowing a day" {
+  var garden = Garden(1)
+  garden.cross(0, 2)
+  expect garden.pots.map(it => it.plant?.energy()) == [40, 60, 40, none]
+  expect garden.tray.seedlings.all(it => it.parents == ["Audrey", "Mabel"])
+  expect garden.cross(0, 1) fails Refusal.sown_today
+  expect garden.sow_wild() fails Refusal.sown_today
+  _ = play_day(edit garden)
+  garden.sow_wild()
+  expect garden.tray.seedlings.map(it => it.parents.size) == [0, 0, 0, 0, 0, 0]
+}
+
+test "a cross needs two plants that can both flower" {
+  var garden = Garden(1)
+  expect garden.cross(0, 0) fails Refusal.needs_two
+  expect garden.cross(0, 3) fails Refusal.needs_two
+  garden.pots[3].plant = Plant(garden.pots[0].plant?.seedling else panic("no founder"), 29)
+  expect garden.cross(0, 3) fails Refusal.too_weak
+  expect garden.cross(3, 0) fails Refusal.too_weak
+}
+
+test "a seedling is potted once, and only in the morning" {
+  var garden = Garden(1)
+  garden.sow_wild()
+  garden.pot_seedling(5, 3)
+  expect garden.pots[3].plant?.seedling.name == "Dido"
+  expect garden.pot_seedling(5, 0) fails Refusal.no_seedling
+  garden.open_window()
+  expect garden.pot_seedling(6, 0) fails Refusal.window_open
+}

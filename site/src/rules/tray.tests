@@ -1,0 +1,13 @@
+expect [1, 4, 60, 61, 124].map(id => name_for(id))
+  == ["Audrey", "Nipper", "Rufus", "Audrey 2", "Nipper 3"]
+
+expect Set.of(names).size == names.size
+
+test "each sowing replaces the last, with seedlings of its own" {
+  var tray = Tray(4), dice = Dice(1)
+  tray.sow_wild(edit dice)
+  (mother, father) = (Seedling { ..tray.seedlings[0], generation: 5 }, copy tray.seedlings[1])
+  tray.sow_cross(mother, father, edit dice)
+  expect tray.seedlings.map(it => it.id) == [10, 11, 12, 13, 14, 15]
+  expect tray.seedlings.all(it => it.generation == 6 and it.parents == ["Nipper", "Dido"])
+}
