@@ -20,3 +20,5 @@ h1, h2, h3 { font-family: var(--font-heading) }
 .masthead h1 { font-size: 1.7rem; font-style: italic; color: var(--primary-text) }
 .calendar { margin-inline-start: auto; color: var(--muted-foreground) }
 .calendar strong { color: var(--foreground) }
+.masthead [role="tablist"] { margin: 0 }
+main [role="tabpanel"] { margin: 0; padding: 0 }

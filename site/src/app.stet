@@ -1,20 +1,47 @@
+import widgets/tabs
 import widgets/toasts
 import widgets/tooltips
 import ./art/traps
 import ./game
 import ./rules/seasons
 import ./screens/evening { EveningReport }
+import ./screens/nursery { Nursery }
 import ./screens/sill { Sill }
+
+table Screen | title: Str {
+  sill       | "Sill"
+  nursery    | "Nursery"
+}
+
+var screen = Screen.sill
 
 view Page() {
   <div class="page">
     <traps.Paints/>
     <header class="masthead">
       <h1>"The Flytrap Counts"</h1>
+      <tabs.Tabs
+        id="screens"
+        aria-label="Screens"
+        items={Screen.all}
+        selected={@screen}
+        on.select={@screen = value}
+      >
+        view label(item) { {item.title} }
+      </tabs.Tabs>
       <Calendar day={game.garden.day}/>
     </header>
-    <main><Sill/></main>
-    if game.garden.evening is some(evening) { <EveningReport evening={evening}/> }
+    <main>
+      <tabs.Panel id="screens">
+        match @screen {
+          :sill => <Sill/>
+          :nursery => <Nursery/>
+        }
+      </tabs.Panel>
+    </main>
+    if game.garden.evening is some(evening) {
+      <EveningReport evening={evening} on.breed={@screen = :nursery}/>
+    }
     <toasts.ToastList/>
     <tooltips.Tooltips/>
   </div>

@@ -2,7 +2,7 @@
 import widgets/toasts
 import ./rules/garden { Garden, PotNumber }
 import ./rules/hairs { Hair }
-import ./rules/plant { LeafNumber }
+import ./rules/plant { LeafNumber, Seedling }
 import ./rules/pot { Lure }
 import ./rules/ticks { tick_ms }
 
@@ -71,3 +71,29 @@ pub fn toggle_umbrella(pot: PotNumber) {
 }
 
 pub fn dismiss_evening() { @garden.dismiss_evening() }
+
+// These two return whether anything was sown.
+pub fn cross(parents: [Seedling]) -> Bool {
+  [first, second] = parents.filter_map(parent => @garden.pot_of(parent.id)) else return false
+  @garden.cross(first, second) catch refusal {
+    toasts.show(refusal.reason)
+    return false
+  }
+
+  true
+}
+
+pub fn sow_wild() -> Bool {
+  @garden.sow_wild() catch refusal {
+    toasts.show(refusal.reason)
+    return false
+  }
+
+  true
+}
+
+pub fn pot_seedling(seedling: Seedling, pot: PotNumber) {
+  @garden.pot_seedling(seedling.id, pot) catch refusal { return toasts.show(refusal.reason) }
+  watch(pot, 1)
+  toasts.show("{seedling.name} is on the sill.", kind: :success)
+}

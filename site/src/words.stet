@@ -1,5 +1,6 @@
 // How the page puts the game's facts into words.
 import ./rules/leaf { Cause, Leaf }
+import ./rules/plant { Seedling }
 import ./rules/ticks
 import ./rules/trap
 
@@ -7,6 +8,11 @@ pub fn seconds(count: Int) -> Text { "{ticks.to_seconds(count).to_fixed(2)} s" }
 
 pub fn microcoulombs(charge: Int) -> Text {
   "{(F64(charge) / F64(trap.microcoulomb)).to_fixed(1)} µC"
+}
+
+pub fn lineage(seedling: Seedling) -> Text {
+  if seedling.parents.is_empty() { return "Wild" }
+  "Generation {seedling.generation}, of {seedling.parents.join(" and ")}"
 }
 
 pub fn cause_name(cause: Cause) -> Text {

@@ -47,11 +47,13 @@ pub view Potted(pot: Pot, watched: LeafNumber?, on.pick: LeafNumber) {
   }
 }
 
+// A click is only a shortcut, since each pot's card and the lens have buttons that pick a leaf.
 view Stalked(leaf: Leaf, genes: Genes, number: LeafNumber, is_watched: Bool, on.pick) {
   live length = poses[number].1
 
   <g
     class="leaf"
+    role="presentation"
     data-leaf={number}
     class.spent={leaf.trap.phase == :spent}
     transform="rotate({poses[number].0})"

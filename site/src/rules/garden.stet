@@ -67,6 +67,10 @@ fn founder(id: tray.Id, inherited: Genes) -> Pot {
 
 pub fn Garden.season(self) -> Season { seasons.season_of(@day) }
 
+pub fn Garden.pot_of(self, id: Int) -> PotNumber? {
+  PotNumber.of(try @pots.find_where(it => it.plant?.seedling.id == id))
+}
+
 // The rain that's falling now.
 pub fn Garden.rain(self) -> Rain? {
   (spell, clock) = (try @spell, try @clock)

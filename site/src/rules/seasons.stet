@@ -10,10 +10,10 @@ pub const days_per_season = 4
 pub type Day = Int where it >= 1
 
 // On average, a drop hits each leaf once in `drop_gap` ticks.
-pub table Rain | title: Str | drop_gap: Int {
-  drizzle      | "Drizzle"  | 70
-  shower       | "Shower"   | 62
-  storm        | "Storm"    | 44
+pub table Rain | title: Str | plural: Str | drop_gap: Int {
+  drizzle      | "Drizzle"  | "drizzle"   | 70
+  shower       | "Shower"   | "showers"   | 62
+  storm        | "Storm"    | "storms"    | 44
 }
 
 // `quarry` is the season's commonest meal, and the one that its show is judged on.

@@ -53,7 +53,7 @@ fn signed(amount: Int) -> Text {
   if amount > 0 { "+{amount}" } else { "{amount}" }
 }
 
-pub view EveningReport(evening: Evening) {
+pub view EveningReport(evening: Evening, on.breed) {
   live table = data_table.table(evening.outcomes.map(row_of), row => "{row.id}", columns)
 
   <dialog.Dialog class="evening" aria-label="Night falls" on.close={game.dismiss_evening()}>
@@ -83,6 +83,14 @@ pub view EveningReport(evening: Evening) {
       "The night takes {plant.upkeep} energy, {plant.leaf_cost} more for each new leaf, and anything left over {plant.max_reserve}."
     </p>
     <footer>
+      <button
+        on.click={
+          on.breed()
+          game.dismiss_evening()
+        }
+      >
+        "Go to the nursery"
+      </button>
       <button class="primary" autofocus on.click={game.dismiss_evening()}>
         "Back to the sill"
       </button>
