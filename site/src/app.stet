@@ -6,11 +6,13 @@ import ./game
 import ./rules/seasons
 import ./screens/evening { EveningReport }
 import ./screens/nursery { Nursery }
+import ./screens/shows { Shows }
 import ./screens/sill { Sill }
 
 table Screen | title: Str {
   sill       | "Sill"
   nursery    | "Nursery"
+  shows      | "Shows"
 }
 
 var screen = Screen.sill
@@ -36,6 +38,7 @@ view Page() {
         match @screen {
           :sill => <Sill/>
           :nursery => <Nursery/>
+          :shows => <Shows/>
         }
       </tabs.Panel>
     </main>

@@ -1,6 +1,7 @@
 // How the page puts the game's facts into words.
 import ./rules/leaf { Cause, Leaf }
 import ./rules/plant { Seedling }
+import ./rules/seasons { Day, Season }
 import ./rules/ticks
 import ./rules/trap
 
@@ -13,6 +14,14 @@ pub fn microcoulombs(charge: Int) -> Text {
 pub fn lineage(seedling: Seedling) -> Text {
   if seedling.parents.is_empty() { return "Wild" }
   "Generation {seedling.generation}, of {seedling.parents.join(" and ")}"
+}
+
+pub fn show_date(today: Day, season: Season) -> Text {
+  match seasons.days_until_show(today, season) {
+    0 => "Tonight"
+    1 => "Tomorrow night"
+    days => "In {days} days"
+  }
 }
 
 pub fn cause_name(cause: Cause) -> Text {

@@ -5,6 +5,7 @@ import ./hairs { Hair }
 import ./plant { LeafNumber, Plant, Seedling, Tally }
 import ./pot { Lure, Pot }
 import ./seasons { Day, Rain, Season, Spell, day_length }
+import ./shows { Verdict }
 import ./tray { Tray }
 
 pub const umbrellas = 2
@@ -25,7 +26,7 @@ pub data Outcome {
   energy: Int,
 }
 
-pub data Evening { day: Day, outcomes: List<Outcome> }
+pub data Evening { day: Day, outcomes: List<Outcome>, verdict: Verdict? = none }
 
 pub table Refusal | reason: Str {
   window_open     | "The window is open. Sowing and potting wait for the morning."
@@ -45,6 +46,8 @@ pub type Garden {
   pub readonly evening: Evening? = none,
   pub readonly tray: Tray,
   pub readonly has_sown_today: Bool = false,
+  // The best result so far at each season's show.
+  pub readonly records: [Verdict?; 3] = [none, none, none],
   seed: u32,
   dice: Dice,
 }
@@ -135,12 +138,28 @@ fn Garden.end_day(edit self) {
     outcomes.push(outcome)
   }
 
-  @evening = Evening { day: @day, outcomes }
+  verdict = if seasons.is_show_day(@day) { @hold_show() } else { none }
+  @evening = Evening { day: @day, outcomes, verdict }
   @day += 1
   @clock = none
   @has_sown_today = false
   @spell = seasons.forecast(@seed, @day)
 }
+
+// What the judges would say if this season's show were held now.
+pub fn Garden.best_entry(self, season: Season) -> Verdict? {
+  shows.judge(season, @pots.filter_map(it => it.plant?.seedling))
+}
+
+fn Garden.hold_show(edit self) -> Verdict? {
+  season = @season()
+  verdict = try @best_entry(season)
+  if @records[Int(season)] is some(record) and record.score >= verdict.score { return verdict }
+  @records[Int(season)] = verdict
+  verdict
+}
+
+pub fn Garden.has_every_gold(self) -> Bool { @records.all(record => record?.medal() == :gold) }
 
 fn pass_night(edit sleeper: Plant) -> Outcome {
   (tally, spent, at_dusk) = (sleeper.today, sleeper.spent(), sleeper.energy())

@@ -28,6 +28,11 @@ pub fn year_of(day: Day) -> Int { (day - 1) / (days_per_season * 3) + 1 }
 pub fn day_in_season(day: Day) -> Int { (day - 1) % days_per_season + 1 }
 pub fn is_show_day(day: Day) -> Bool { day_in_season(day) == days_per_season }
 
+// It's 0 on the day of the show itself.
+pub fn days_until_show(day: Day, season: Season) -> Int {
+  ((Int(season) + 1) * days_per_season - day).floor_mod(days_per_season * 3)
+}
+
 // How many of an insect visit one plant in ten dry days, if it has no lure.
 pub table abundance(season: Season, insect: Insect) -> Int {
   :spring | :spider => 24

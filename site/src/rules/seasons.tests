@@ -15,3 +15,5 @@ test "rain starts after dawn and stops before dusk" (seed: u32, days_gone: u16) 
 test "a season's quarry is its commonest insect" (season: Season) {
   expect Insect.all.max_by(insect => abundance(season, insect)) == season.quarry
 }
+
+expect [1, 4, 5, 12, 16].map(day => days_until_show(day, :spring)) == [3, 0, 11, 4, 0]

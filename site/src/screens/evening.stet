@@ -5,6 +5,7 @@ import widgets/dialog
 import ../game
 import ../rules/garden { Evening, Outcome }
 import ../rules/plant
+import ./shows
 
 data Row {
   id: Int,
@@ -58,6 +59,7 @@ pub view EveningReport(evening: Evening, on.breed) {
 
   <dialog.Dialog class="evening" aria-label="Night falls" on.close={game.dismiss_evening()}>
     <h2>"Night falls"</h2>
+    if evening.verdict is some(verdict) { <shows.Result verdict={verdict}/> }
     <data_table.Table table={@table} label="How each plant did" empty="The sill was empty today.">
       view cell(row, field) {
         match field {

@@ -6,6 +6,7 @@ import ../rules/genes { Genes }
 import ../rules/insects { Insect }
 import ../rules/plant { Seedling }
 import ../rules/seasons { Season }
+import ../rules/shows
 import ../rules/trial
 import ../words
 
@@ -51,7 +52,13 @@ view Prospects(genes: Genes, season: Season) {
       <Rate label="Fooled by {season.rain.plural}" percent={@fooled}/>
     </li>
   </ul>
-  <p class="score">"{season.title} score " <strong>"{@score}"</strong></p>
+  <p class="score">
+    "{season.title} score "
+    if shows.medal_for(season, @score) is some(medal) {
+      <span class="medal {medal.name}">{medal.title}</span>
+    }
+    <strong>"{@score}"</strong>
+  </p>
 }
 
 view Catch(genes: Genes, insect: Insect, is_quarry: Bool) {
