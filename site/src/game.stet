@@ -1,13 +1,24 @@
 // The game in play, and the clock that drives it.
+import json { Json }
+import storage
 import widgets/toasts
 import ./rules/garden { Garden, PotNumber }
 import ./rules/hairs { Hair }
 import ./rules/plant { LeafNumber, Seedling }
 import ./rules/pot { Lure }
-import ./rules/ticks { tick_ms }
+import ./rules/ticks { per_second, tick_ms }
 
-pub var garden = Garden(u32(Random.below(1_000_000_000)))
-pub var is_paused = false
+// Other tabs only hear of a save that differs from the last. Naming the tab makes sure that they
+// hear of one that takes over a day without changing it.
+data Save is Json { garden: Garden, tab: Int = 0 }
+
+var this_tab = Random.below(1_000_000_000)
+live saved = storage.slot<Save?>("flytrap-garden", none, on.outside_change: resume())
+
+pub var garden = @saved.value?.garden else new_garden()
+
+// A day that was left partway through waits until it's resumed.
+pub var is_paused = @garden.clock is not none
 pub var is_fast = false
 
 // The leaf that's under the lens.
@@ -17,6 +28,23 @@ pub var is_following = true
 
 pub const middle_hair: Hair = 4
 const fast_speed = 3.0
+
+fn new_garden() -> Garden { Garden(u32(Random.below(1_000_000_000))) }
+
+fn save() { @saved.set(Save { garden: @garden, tab: @this_tab }) }
+
+// Takes over the game that another tab has saved. Only the tab that's being played in runs the day.
+fn resume() {
+  @garden = @saved.value?.garden else return
+  @is_paused = @garden.clock is not none
+}
+
+pub fn start_over() {
+  @garden = new_garden()
+  @is_paused = false
+  watch(0, 1)
+  save()
+}
 
 // Runs for as long as the sill is on screen. A hidden tab gets no frames, so the day waits for it.
 pub fn keep_time() {
@@ -28,17 +56,26 @@ pub fn keep_time() {
     last_frame = now
     while owed_ms >= F64(tick_ms) {
       owed_ms -= F64(tick_ms)
-      @garden.advance()
+      advance()
     }
 
     if @is_following { follow_insects() }
   }
 }
 
+// A day is saved every second, and once more as it ends.
+fn advance() {
+  day = @garden.day
+  @garden.advance()
+  is_on_the_second = @garden.clock is some(clock) and clock % per_second == 1
+  if is_on_the_second or @garden.day != day { save() }
+}
+
 // Starts the day, or pauses or resumes one that has begun.
 pub fn play_or_pause() {
   @is_paused = @garden.clock is not none and not @is_paused
   @garden.open_window()
+  save()
 }
 
 pub fn toggle_speed() { @is_fast = not @is_fast }
@@ -46,6 +83,7 @@ pub fn toggle_speed() { @is_fast = not @is_fast }
 pub fn skip_to_night() {
   @garden.run_until_night()
   @is_paused = false
+  save()
 }
 
 pub fn watch(pot: PotNumber, leaf: LeafNumber) { (@watched_pot, @watched_leaf) = (pot, leaf) }
@@ -61,16 +99,25 @@ fn follow_insects() {
 }
 
 pub fn tickle(hair: Hair) {
-  if not @is_paused { @garden.tickle(@watched_pot, @watched_leaf, hair) }
+  if @is_paused { return }
+  @garden.tickle(@watched_pot, @watched_leaf, hair)
+  save()
 }
 
-pub fn set_lure(pot: PotNumber, lure: Lure?) { @garden.set_lure(pot, lure) }
+pub fn set_lure(pot: PotNumber, lure: Lure?) {
+  @garden.set_lure(pot, lure)
+  save()
+}
 
 pub fn toggle_umbrella(pot: PotNumber) {
   if not @garden.toggle_umbrella(pot) { toasts.show("Both umbrellas are up. Take one down first.") }
+  save()
 }
 
-pub fn dismiss_evening() { @garden.dismiss_evening() }
+pub fn dismiss_evening() {
+  @garden.dismiss_evening()
+  save()
+}
 
 // These two return whether anything was sown.
 pub fn cross(parents: [Seedling]) -> Bool {
@@ -80,6 +127,7 @@ pub fn cross(parents: [Seedling]) -> Bool {
     return false
   }
 
+  save()
   true
 }
 
@@ -89,11 +137,13 @@ pub fn sow_wild() -> Bool {
     return false
   }
 
+  save()
   true
 }
 
 pub fn pot_seedling(seedling: Seedling, pot: PotNumber) {
   @garden.pot_seedling(seedling.id, pot) catch refusal { return toasts.show(refusal.reason) }
+  save()
   watch(pot, 1)
   toasts.show("{seedling.name} is on the sill.", kind: :success)
 }

@@ -1,9 +1,12 @@
 // Random numbers that a seed repeats. Unlike the library's generator, this is one small number, so
 // it can be saved with the game, and reloading the page doesn't roll anything afresh.
+import json { Json }
 
 const modulus = 2_147_483_647
 
 pub type Dice { state: Int } where 0 <= state < modulus
+
+pub Dice is Json
 
 pub fn Dice.new(seed: Int) -> Dice {
   // Seeds that are close together would otherwise give sequences that are alike.

@@ -1,4 +1,5 @@
 // The whole game: four pots on a sill, and the days that pass over them.
+import json { Json }
 import ./dice { Dice }
 import ./genes { Genes }
 import ./hairs { Hair }
@@ -16,7 +17,7 @@ pub type PotNumber = Int where 0 <= it < 4
 pub type Clock = Int where 0 <= it <= day_length
 
 // How a plant's day and night went. It has starved if `energy` isn't above zero.
-pub data Outcome {
+pub data Outcome is Json {
   id: Int,
   name: Text,
   tally: Tally,
@@ -26,7 +27,7 @@ pub data Outcome {
   energy: Int,
 }
 
-pub data Evening { day: Day, outcomes: List<Outcome>, verdict: Verdict? = none }
+pub data Evening is Json { day: Day, outcomes: List<Outcome>, verdict: Verdict? = none }
 
 pub table Refusal | reason: Str {
   window_open     | "The window is open. Sowing and potting wait for the morning."
@@ -52,6 +53,8 @@ pub type Garden {
   dice: Dice,
 }
   claim @pots.count(it => it.has_umbrella) <= umbrellas
+
+pub Garden is Json
 
 // Each founder is a passable start for one of the three seasons.
 pub fn Garden.new(seed: u32) -> Garden {

@@ -1,4 +1,5 @@
 // What a plant inherits.
+import json { Json }
 import ./dice { Dice }
 import ./trap { ClosingTime, Memory }
 
@@ -8,7 +9,7 @@ pub type HairPosition = Int where 10 <= it <= 80
 // How red the inside of a trap is. It does nothing but show who takes after whom.
 pub type Blush = Int where 0 <= it <= 100
 
-pub data Genes {
+pub data Genes is Json {
   memory: Memory,
   closing_time: ClosingTime,
   // From the tip to the stalk. The two lobes mirror each other.

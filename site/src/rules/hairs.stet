@@ -1,9 +1,10 @@
 // Where things are on an open trap. The picture is drawn in these same units, so a foot that's seen
 // to reach a hair is one that touches it.
+import json { Json }
 import ./genes { Genes }
 
 // The midrib runs down x = 0 from the tip at y = -100, and the rims are at x = -100 and x = 100.
-pub data Spot { x: Int, y: Int }
+pub data Spot is Json { x: Int, y: Int }
 
 // The three hairs of the left lobe come first, and then those of the right.
 pub type Hair = Int where 0 <= it < 6

@@ -1,4 +1,5 @@
 // The creatures that come to the sill, and how one moves about on a trap.
+import json { Json }
 import ./dice { Dice }
 import ./hairs { Spot }
 
@@ -17,7 +18,7 @@ pub table Insect | plural: Str | meal: Int | flies: Bool | haunt: Int | roam: Si
 pub type Activity = arriving | wandering | bolting | caught | leaving
 
 // A visitor is always partway through a move from one spot to another.
-pub data Visitor {
+pub data Visitor is Json {
   insect: Insect,
   activity: Activity,
   from: Spot,

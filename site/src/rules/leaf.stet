@@ -1,4 +1,5 @@
 // A leaf is a trap, whoever is on it, and a log of what has lately happened there.
+import json { Json }
 import ./dice { Dice }
 import ./genes { Genes }
 import ./hairs { Hair, Spot }
@@ -11,12 +12,14 @@ pub const log_span = 30 * per_second
 pub const drop_reach = 19
 
 pub type Cause = raindrop | tickle | visitor(Insect)
+pub Cause is Json
 
 // `charge` is what the trap held just before the touch.
-pub data Touch { cause: Cause, hair: Hair, charge: Int, response: Response }
+pub data Touch is Json { cause: Cause, hair: Hair, charge: Int, response: Response }
 
 pub type Event = touch(Touch) | splash(Spot) | escape(Insect) | slip(Insect) | meal(Insect)
-pub data Entry { key number: Int, at: Int, event: Event }
+pub Event is Json
+pub data Entry is Json { key number: Int, at: Int, event: Event }
 
 pub type Leaf {
   pub readonly trap: Trap = Trap(),
@@ -25,6 +28,8 @@ pub type Leaf {
   pub readonly now: Int = 0,
   pub readonly log: List<Entry> = [],
 }
+
+pub Leaf is Json
 
 pub fn Leaf.new() -> Leaf { Leaf {} }
 

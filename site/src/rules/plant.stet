@@ -1,4 +1,5 @@
 // A plant is three leaves that share one store of energy.
+import json { Json }
 import ./dice { Dice }
 import ./genes { Genes }
 import ./hairs { Hair }
@@ -15,7 +16,7 @@ pub const max_reserve = 100
 pub type LeafNumber = Int where 0 <= it < 3
 
 // Who a plant is, which is settled while it's still a seed. A wild one has no parents.
-pub data Seedling {
+pub data Seedling is Json {
   key id: Int,
   name: Text,
   genes: Genes,
@@ -24,7 +25,7 @@ pub data Seedling {
 }
 
 // What has happened since the night.
-pub data Tally {
+pub data Tally is Json {
   snaps: Int = 0,
   rain_snaps: Int = 0,
   digestions: Int = 0,
@@ -42,6 +43,8 @@ pub type Plant {
 }
   // Every snap that a leaf has used today is in the tally, and so has been paid for.
   claim @today.snaps == @snaps_at_dawn - snaps_left(@leaves)
+
+pub Plant is Json
 
 fn snaps_left(leaves: [Leaf; 3]) -> Int {
   leaves[0].trap.snaps_left + leaves[1].trap.snaps_left + leaves[2].trap.snaps_left

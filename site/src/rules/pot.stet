@@ -1,4 +1,5 @@
 // A place on the sill, and what reaches the plant that stands there.
+import json { Json }
 import ./dice { Dice }
 import ./insects { Insect }
 import ./plant { Plant }
@@ -11,7 +12,7 @@ pub table Lure | title: Str | draws: Insect {
   apple        | "Apple"    | :beetle
 }
 
-pub data Pot { plant: Plant? = none, lure: Lure? = none, has_umbrella: Bool = false }
+pub data Pot is Json { plant: Plant? = none, lure: Lure? = none, has_umbrella: Bool = false }
 
 // The visits that this pot would get from an insect in ten days like this moment.
 pub fn Pot.traffic(self, insect: Insect, season: Season, is_raining: Bool) -> Int {

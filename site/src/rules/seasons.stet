@@ -1,4 +1,5 @@
 // The calendar, and the weather and insects that each day brings.
+import json { Json }
 import ./dice { Dice }
 import ./insects { Insect }
 import ./ticks { per_second }
@@ -46,7 +47,7 @@ pub table abundance(season: Season, insect: Insect) -> Int {
 }
 
 // A spell of rain, from one tick of the day until another.
-pub data Spell { rain: Rain, from: Int, until: Int }
+pub data Spell is Json { rain: Rain, from: Int, until: Int }
 
 // The weather follows from the sill's seed alone, so the forecast is never wrong.
 pub fn forecast(seed: Int, day: Day) -> Spell? {

@@ -1,4 +1,5 @@
 // The flower show that ends each season.
+import json { Json }
 import ./plant { Seedling }
 import ./seasons { Season }
 import ./trial
@@ -26,7 +27,7 @@ pub fn medal_for(season: Season, score: Int) -> Medal? {
   Medal.all.last_where(medal => score >= pass_mark(season, medal))
 }
 
-pub data Verdict { season: Season, entrant: Seedling, score: Int }
+pub data Verdict is Json { season: Season, entrant: Seedling, score: Int }
 
 pub fn Verdict.medal(self) -> Medal? { medal_for(@season, @score) }
 

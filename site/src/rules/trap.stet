@@ -1,5 +1,6 @@
 // One trap, and the three rules of the game. A trap is never told what touched it, so it can't
 // treat a raindrop and a fly differently. Only this file can change one.
+import json { Json }
 import ./ticks { per_second }
 
 // Charge is kept in small units, so that rounding doesn't bend the curve along which it fades.
@@ -47,6 +48,8 @@ pub type Trap {
   claim if @phase == :shut { @struggles < struggles_to_digest }
   claim if @phase is :open | :closing { @struggles == 0 }
   claim if @phase != :open { @charge == 0 }
+
+pub Trap is Json
 
 pub fn Trap.new() -> Trap {
   claim result.phase == :open and result.charge == 0 and result.snaps_left == snaps_per_leaf

@@ -1,4 +1,5 @@
 // The seed tray, where seedlings wait until they're potted or the next sowing takes their place.
+import json { Json }
 import ./dice { Dice }
 import ./genes
 import ./plant { Seedling }
@@ -17,6 +18,8 @@ const names = [
 pub type Id = Int where it >= 1
 
 pub type Tray { pub readonly seedlings: List<Seedling> = [], next_id: Id }
+
+pub Tray is Json
 
 pub fn Tray.new(first_id: Id) -> Tray { Tray { next_id: first_id } }
 

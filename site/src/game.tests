@@ -1,0 +1,84 @@
+import json
+import test_tabs { BrowserTab, css, open_blank_tab, open_tab, wait }
+
+with test_tabs
+
+fn open_with(saved_text: Str) -> BrowserTab {
+  tab = open_blank_tab()
+  tab.store(:local, "flytrap-garden", saved_text)
+  tab.visit("/")
+  tab
+}
+
+test "a reload doesn't give back a snap, or lose a lure or an umbrella" {
+  tab = open_tab("/")
+  tab.click("Honey for Darwin")
+  tab.click("Umbrella for Mabel")
+  tab.double_click("Tickle")
+  tab.reload()
+  expect tab.is_visible("Middle leaf, 3 snaps left") and tab.is_visible("55 energy")
+  expect tab.is_visible("Honey draws flies") and tab.count(css("[data-pot='2'] .canopy")) == 1
+}
+
+test "a reload doesn't give a second sowing, or bring back a seedling that was potted" {
+  tab = open_tab("/")
+  tab.click("Nursery")
+  tab.click("Sow wild seed instead")
+  tab.reload()
+  tab.click("Nursery")
+  expect tab.is_disabled("Sow wild seed instead")
+  tab.click("Keep Dido")
+  tab.click("Use empty pot 4")
+  tab.reload()
+  expect tab.texts(css(".name")) == ["Audrey", "Darwin", "Mabel", "Dido"]
+}
+
+test "a day that's reloaded waits, paused, where it had got to" {
+  tab = open_tab("/")
+  tab.set_frame_rate(5)
+  tab.click("Open the window")
+  wait(5500ms)
+  tab.reload()
+  wait(3s)
+  expect tab.is_visible("Resume") and tab.texts(css(".outlook")) == ["Shower in 17 s"]
+}
+
+test "two tabs share one sill, and only the one that was last played in runs the day" {
+  (first, second) = (open_tab("/"), open_tab("/"))
+  first.set_frame_rate(5)
+  second.set_frame_rate(5)
+  first.double_click("Tickle")
+  second.click("Open the window")
+  wait(2s)
+  expect second.is_visible("Middle leaf, 3 snaps left")
+  expect first.is_visible("Resume") and second.is_visible("Pause")
+  first.click("Resume")
+  wait(2s)
+  expect first.is_visible("Pause") and second.is_visible("Resume")
+}
+
+test "a save that's damaged, or has been given extra snaps, starts a new game" {
+  var played = Garden(1)
+  played.set_lure(0, :moss)
+  text = json.encode(Save { garden: played })
+  expect open_with(text).is_visible("Moss draws spiders")
+  for bad in [text.first_bytes(200), text.replace(`"snaps_left":4`, `"snaps_left":9`)] {
+    tab = open_with(bad)
+    expect tab.is_visible("Middle leaf, 4 snaps left") and not tab.is_visible("Moss draws spiders")
+  }
+}
+
+test "a day on the page ends just as the rules say, whether it's watched or skipped" {
+  var played = Garden(3)
+  played.set_lure(0, :moss)
+  tab = open_with(json.encode(Save { garden: played }))
+  tab.set_frame_rate(5)
+  tab.click("Open the window")
+  wait(3s)
+  tab.reload()
+  tab.click("Skip to night")
+
+  played.open_window()
+  played.run_until_night()
+  expect json.decode<Save>(tab.stored(:local, "flytrap-garden") else "").garden == played
+}

@@ -1,0 +1,43 @@
+import json
+import test_tabs { css, open_blank_tab }
+import ../rules/garden { Garden }
+import ../rules/plant { Tally }
+
+with test_tabs
+
+test "each figure is in its own column, and new leaves and deaths are told" {
+  evening = Evening {
+    day: 1,
+    outcomes: [
+      Outcome {
+        id: 1,
+        name: "Audrey",
+        tally: Tally { snaps: 7, rain_snaps: 2, digestions: 4, meals: 3, food: 56 },
+        spent: 43,
+        overnight: 23,
+        new_leaves: 2,
+        energy: 50,
+      },
+      Outcome {
+        id: 2,
+        name: "Darwin",
+        tally: Tally { snaps: 1 },
+        spent: 6,
+        overnight: 3,
+        new_leaves: 0,
+        energy: 0,
+      },
+    ],
+  }
+
+  tab = open_blank_tab()
+  with_report =
+    json.encode(Garden(1)).replace(`"day":1`, `"day":2,"evening":` + json.encode(evening))
+  tab.store(:local, "flytrap-garden", `{"garden":` + with_report + "}")
+  tab.visit("/")
+  expect tab.texts(css("th"))
+    == ["Plant", "Meals", "Snaps", "At rain", "Ate", "Spent", "Overnight", "Energy"]
+  expect tab.texts(css("td")).join(" ") == "Audrey 3 7 2 +56 -43 -23 50 Darwin 0 1 0 0 -6 -3 0"
+  expect tab.texts(css(".night-news li"))
+    == ["Audrey grew 2 new leaves.", "Darwin ran out of energy, and has died."]
+}
