@@ -1,10 +1,13 @@
+import widgets/dialog
 import widgets/tabs
 import widgets/toasts
 import widgets/tooltips
 import ./art/traps
 import ./game
+import ./keys
 import ./rules/seasons
 import ./screens/evening { EveningReport }
+import ./screens/guide { Guide }
 import ./screens/nursery { Nursery }
 import ./screens/shows { Shows }
 import ./screens/sill { Sill }
@@ -13,12 +16,13 @@ table Screen | title: Str {
   sill       | "Sill"
   nursery    | "Nursery"
   shows      | "Shows"
+  guide      | "Field guide"
 }
 
 var screen = Screen.sill
 
 view Page() {
-  <div class="page">
+  <div class="page" on.keydown={if @screen == :sill { keys.press(event) }}>
     <traps.Paints/>
     <header class="masthead">
       <h1>"The Flytrap Counts"</h1>
@@ -39,12 +43,14 @@ view Page() {
           :sill => <Sill/>
           :nursery => <Nursery/>
           :shows => <Shows/>
+          :guide => <Guide on.restart={@screen = :sill}/>
         }
       </tabs.Panel>
     </main>
     if game.garden.evening is some(evening) {
       <EveningReport evening={evening} on.breed={@screen = :nursery}/>
     }
+    <dialog.ConfirmDialog/>
     <toasts.ToastList/>
     <tooltips.Tooltips/>
   </div>

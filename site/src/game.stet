@@ -110,6 +110,8 @@ pub fn set_lure(pot: PotNumber, lure: Lure?) {
 }
 
 pub fn toggle_umbrella(pot: PotNumber) {
+  // An empty pot has no button with which to take one down again.
+  if @garden.pots[pot].plant is none { return }
   if not @garden.toggle_umbrella(pot) { toasts.show("Both umbrellas are up. Take one down first.") }
   save()
 }

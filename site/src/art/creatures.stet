@@ -27,7 +27,7 @@ pub view Specimen(insect: Insect) {
   <svg class="specimen" viewBox="-38 -38 76 76" aria-hidden="true"><Creature insect={insect}/></svg>
 }
 
-view Creature(insect: Insect) {
+pub view Creature(insect: Insect) {
   match insect {
     :gnat => <Gnat/>
     :fly => <Fly/>

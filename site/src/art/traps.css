@@ -3,6 +3,8 @@
 
 .stalk { fill: #6ba543 }
 .margin { fill: #a9cf58; stroke: #3f7030; stroke-width: 2.5 }
+.pale { fill: #e4efb8 }
+.band { fill: #e2574c; opacity: 0.5 }
 .veins { fill: none; stroke: #5c0a1c; stroke-opacity: 0.14; stroke-width: 2 }
 .glow { fill: #fff38a }
 .midrib { stroke: #8dbb4c; stroke-width: 5; stroke-linecap: round }

@@ -1,6 +1,7 @@
 // A trap, seen from above. The sill, the lens and the nursery all draw it at different sizes.
 import ../rules/genes { Genes }
 import ../rules/hairs
+import ../rules/insects { Insect }
 import ../rules/leaf { Leaf }
 import ../rules/ticks { per_second }
 import ../rules/trap
@@ -24,6 +25,26 @@ pub view Portrait(genes: Genes) {
     <path class="stalk" d="M-5 80L-13 136H13L5 80Z"/>
     <Inside genes={genes} fold={0.0} glow={0.0} scars={0}/>
     <Outside fold={0.0}/>
+  </svg>
+}
+
+// A bare trap, marked with the bands in which an insect puts its feet.
+pub view Haunt(insect: Insect) {
+  <svg class="portrait" viewBox="-140 -126 280 252" aria-hidden="true">
+    <path class="margin pale" d={lobes.outline(1.0) + lobes.outline(-1.0)}/>
+    <path class="midrib" d="M0-86V86"/>
+    for middle in [-insect.haunt, insect.haunt] {
+      <rect
+        class="band"
+        x={middle - insect.roam}
+        y="-56"
+        width={insect.roam * 2}
+        height="112"
+        rx="12"
+      />
+    }
+    <Outside fold={0.0}/>
+    <g transform="translate({insect.haunt} 0)"><creatures.Creature insect={insect}/></g>
   </svg>
 }
 

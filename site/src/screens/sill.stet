@@ -1,4 +1,5 @@
 // The main screen: the window, and the controls for the day.
+import ../advice
 import ../art/plants
 import ../art/scenery { Light }
 import ../game
@@ -20,6 +21,7 @@ pub view Sill() {
 
   <div class="sill">
     <section class="window-side" aria-label="The sill">
+      <p class="advice">{advice.for_now(game.garden)}</p>
       <DayBar/>
       <Scene/>
       <div class="pot-cards">

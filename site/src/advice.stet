@@ -1,0 +1,39 @@
+// The one line of advice that's shown above the sill.
+import ./rules/garden { Garden }
+import ./rules/pot { Lure }
+import ./words
+
+pub fn for_now(sill: Garden) -> Text {
+  plants = sill.pots.filter_map(it => it.plant)
+  season = sill.season()
+  if sill.clock is some(clock) {
+    if sill.spell is some(spell) and clock < spell.until {
+      return "A trap can't tell rain from feet. You have two umbrellas, so shelter the plants that are easily fooled."
+    }
+
+    return "Pick any leaf to watch it. If an insect has nearly set one off, a tickle will finish the job."
+  }
+
+  if plants.is_empty() {
+    return "The sill is bare. Wild seed is free in the nursery, each morning."
+  }
+
+  has_lure = sill.pots.any(it => it.plant is not none and it.lure is not none)
+  if sill.day == 1 and not has_lure and plants.all(it => it.today.snaps == 0) {
+    return "A flytrap counts. Tickle one once, and watch its charge fade. Then try two in quick succession."
+  }
+
+  if not has_lure {
+    lure =
+      Lure.all.first_where(it => it.draws == season.quarry) else panic("every quarry has a lure")
+    return "Each snap costs energy, and meals pay it back. {season.title} brings {season.quarry.plural}, so set out some {lure.name}."
+  }
+
+  if sill.day == 1 { return "Now open the window, and see who comes." }
+  show = "The {season.title} Show is {words.show_date(sill.day, season).lower_ascii()}"
+  if sill.has_sown_today {
+    return "{show}. Check each plant's lure, and open the window."
+  }
+
+  "{show}, and wants a plant that catches {season.quarry.plural} and ignores {season.rain.plural}. Breed one in the nursery."
+}
