@@ -5,7 +5,7 @@
 :root {
   --font-heading: "Iowan Old Style", "Palatino Linotype", Palatino, Georgia, "Liberation Serif", serif;
   --radius: 10px;
-  --paper: light-dark(#faf5e8, #171b16);
+  --paper: light-dark(#faf5e8, #100f0d);
   --meal: light-dark(#2f7d3a, #86cf86);
   --rain: light-dark(#2b6d9e, #83c3f2);
   --cost: light-dark(#b03434, #f59a8f);
@@ -22,3 +22,11 @@ h1, h2, h3 { font-family: var(--font-heading) }
 .calendar strong { color: var(--foreground) }
 .masthead [role="tablist"] { margin: 0 }
 main [role="tabpanel"] { margin: 0; padding: 0 }
+
+@media (max-width: 40rem) {
+  .masthead { column-gap: 0.5rem }
+  .masthead h1 { font-size: 1.3rem }
+  .masthead [role="tablist"] { order: 1; flex-basis: 100%; justify-content: space-between }
+  .calendar { font-size: 0.8rem }
+  .calendar strong { font-weight: 600 }
+}

@@ -81,3 +81,15 @@ test "starting over needs a yes, and lasts through a reload" {
   tab.reload()
   expect tab.texts(css(".energy")) == ["60 energy", "60 energy", "60 energy"]
 }
+
+test "every screen fits a phone" {
+  set_time_limit(1m)
+  tab = open_tab("/")
+  tab.resize(360, 740)
+  tab.click("Nursery")
+  tab.click("Sow wild seed instead")
+  for title in ["Sill", "Nursery", "Shows", "Field guide"] {
+    tab.click(title)
+    expect not tab.overflows_horizontally(css("html"))
+  }
+}

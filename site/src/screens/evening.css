@@ -4,4 +4,9 @@ h2 { font-size: 1.6rem; font-style: italic }
 .loss { color: var(--cost) }
 .night-news { margin: 0; padding: 0; list-style: none }
 .night-news:empty { display: none }
-.small-print { font-size: 0.85rem; color: var(--muted-foreground) }
+.small-print { margin-top: 0.6rem; font-size: 0.85rem; color: var(--muted-foreground) }
+
+@media (max-width: 40rem) {
+  .evening { padding-inline: 0.75rem }
+  .evening :global(:is(th, td)) { padding-inline: 0.15rem; font-size: 0.72rem }
+}

@@ -60,7 +60,12 @@ pub view EveningReport(evening: Evening, on.breed) {
   <dialog.Dialog class="evening" aria-label="Night falls" on.close={game.dismiss_evening()}>
     <h2>"Night falls"</h2>
     if evening.verdict is some(verdict) { <shows.Result verdict={verdict}/> }
-    <data_table.Table table={@table} label="How each plant did" empty="The sill was empty today.">
+    <data_table.Table
+      table={@table}
+      cards={false}
+      label="How each plant did"
+      empty="The sill was empty today."
+    >
       view cell(row, field) {
         match field {
           "name" => <strong>{row.name}</strong>

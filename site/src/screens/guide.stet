@@ -67,6 +67,13 @@ view Basics() {
       </p>
     </div>
     <div>
+      <h2>"Lures and umbrellas"</h2>
+      <p>
+        "A lure brings three times as many of its own insect, and twice as many gnats. "
+        "An umbrella keeps off the rain, and everything with wings. Nothing flies while it's raining anyway."
+      </p>
+    </div>
+    <div>
       <h2>"What to breed for"</h2>
       <p>
         "Rain falls at random, and mostly near the rim. A short memory forgets one drop before the next, and deep hairs are seldom hit. "
@@ -77,7 +84,7 @@ view Basics() {
 }
 
 table habits(insect: Insect) -> Str {
-  :gnat   => "A nuisance. It sets off quick traps, and then slips out between the teeth."
+  :gnat   => "A nuisance. It sets off hairs near the rim, and then slips out between the teeth."
   :fly    => "Sips along the rim in quick darts, and is gone in a blink."
   :moth   => "A rich, jumpy meal that flutters over most of the lobe."
   :spider => "Picks its way down the middle of a lobe."

@@ -1,4 +1,4 @@
-.lens { display: grid; gap: 0.6rem; padding: 0.9rem 1rem 1rem; border-radius: 14px; background: #142a1f; color: #eef3e2; box-shadow: 0 10px 24px -14px #0009 }
+.lens { display: grid; align-content: space-between; gap: 0.6rem; padding: 0.9rem 1rem 1rem; border-radius: 14px; background: #142a1f; color: #eef3e2; box-shadow: 0 10px 24px -14px #0009 }
 header, footer { display: flex; align-items: center; justify-content: space-between; gap: 0.75rem }
 h2 { min-width: 0; font-size: 1.3rem; line-height: 1.1 }
 .nothing { padding: 6rem 1rem; text-align: center; color: #a9c2ae }
@@ -22,3 +22,13 @@ dt { font-size: 0.78rem; color: #a9c2ae }
 dd { font-weight: 600; font-variant-numeric: tabular-nums }
 .tickle { flex: 1; min-height: 2.5rem; border: 0; background: #f4ee8c; color: #23300f; font-weight: 600; touch-action: manipulation }
 .tickle:hover:enabled { background: #fffab0 }
+
+/* On a tablet the lens is wide, so the trap goes beside its readings. */
+@media (40rem < width <= 62rem) {
+  .lens { grid-template-columns: 1fr 1fr; column-gap: 1.5rem }
+  .close-up { grid-area: 1 / 1 / span 5; align-self: center }
+}
+
+@media (max-width: 40rem) {
+  .close-up { max-height: 11.5rem }
+}

@@ -19,6 +19,6 @@ h2 { font-size: 1.3rem }
 .choices button > :global(svg), .free { width: 5rem; height: 5rem }
 .free { display: grid; place-items: center; border: 2px dashed var(--primary-text); border-radius: 50%; color: var(--primary-text) }
 
-@media (max-width: 74rem) { .bench { --across: 4 } }
+@media (max-width: 78rem) { .bench { --across: 4 } }
 @media (max-width: 50rem) { .bench { --across: 3 } .sowing { grid-column: 1 / -1 } }
 @media (max-width: 38rem) { .bench { --across: 2 } }

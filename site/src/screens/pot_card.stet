@@ -42,8 +42,10 @@ view Health(plant: Plant, on.pick) {
   <p class="today" class.starving={@is_starving}>
     if @is_starving {
       "Must eat before night"
+    } else if plant.today.snaps == 0 {
+      "No snaps yet today"
     } else {
-      "{plant.today.meals.with_noun("meal", "meals")} from {plant.today.snaps.with_noun("snap", "snaps")} today"
+      "{plant.today.meals.with_noun("meal", "meals")} from {plant.today.snaps.with_noun("snap", "snaps")}"
     }
   </p>
 }

@@ -11,7 +11,7 @@ test "a snap takes its cost from that plant alone, and says so on the sill" {
   tab.click("Darwin")
   tab.double_click("Tickle")
   expect tab.texts(css(".energy")) == ["60 energy", "54 energy", "60 energy"]
-  expect card(tab, 1, ".today") == "0 meals from 1 snap today"
+  expect card(tab, 1, ".today") == "0 meals from 1 snap"
   expect tab.texts(css(".scene .notice")) == ["Snap −6"]
 }
 

@@ -24,3 +24,10 @@ footer { display: grid; margin-top: auto }
 .gold { background: #f5cf55 }
 .silver { background: #d3dae0 }
 .bronze { background: #e8b98b }
+
+@media (max-width: 30rem) {
+  header { grid-template-columns: 3.9rem minmax(0, 1fr) }
+  .prospects li { grid-template-columns: minmax(0, 1fr) }
+  .prospects li > :global(svg) { display: none }
+  .score { font-size: 0.76rem }
+}
