@@ -82,3 +82,33 @@ test "a day on the page ends just as the rules say, whether it's watched or skip
   played.run_until_night()
   expect json.decode<Save>(tab.stored(:local, "flytrap-garden") else "").garden == played
 }
+
+test "a sill where everything has died can start again from wild seed" {
+  set_time_limit(1m)
+  var played = Garden(1)
+  while played.pots.any(it => it.plant is not none) {
+    played.open_window()
+    for _ in 0..1500 {
+      for pot in 0..3 {
+        for leaf in 0..3 { played.tickle(pot, leaf, 0) }
+      }
+
+      played.advance()
+    }
+
+    played.run_until_night()
+  }
+
+  tab = open_with(json.encode(Save { garden: played }))
+  tab.click("Back to the sill")
+  expect tab.has_text(css(".advice"), "The sill is bare.")
+  tab.click("Open the window")
+  tab.click("Skip to night")
+  expect tab.is_visible("The sill was empty today.")
+  tab.click("Go to the nursery")
+  tab.click("Sow wild seed instead")
+  tab.click("Keep Dido")
+  tab.click("Use empty pot 2")
+  tab.click("Sill")
+  expect tab.texts(css(".name")) == ["Dido"] and tab.texts(css(".lens h2")) == ["Dido"]
+}

@@ -1,4 +1,5 @@
 import ./ticks { per_second }
+import ./trap
 
 fn play_day(edit garden: Garden) -> List<Outcome> {
   garden.open_window()
@@ -104,4 +105,44 @@ test "a seedling is potted once, and only in the morning" {
   expect garden.pot_seedling(5, 0) fails Refusal.no_seedling
   garden.open_window()
   expect garden.pot_seedling(6, 0) fails Refusal.window_open
+}
+
+type Move = wait(u8) | tickle(PotNumber, LeafNumber) | lure(PotNumber, Lure?) | umbrella(PotNumber)
+
+fn traps_on(garden: Garden) -> List<trap.Trap> {
+  garden.pots.filter_map(it => it.plant).flat_map(it => it.leaves.map(leaf => leaf.trap))
+}
+
+// Watches from outside, and compares the closures that it sees with the snaps that have gone.
+fn count_closures(before: [trap.Trap], after: [trap.Trap]) -> Int {
+  for i, now in after {
+    has_closed = before[i].phase == :open and now.phase != :open
+    expect now.snaps_left == before[i].snaps_left - (if has_closed { 1 } else { 0 })
+  }
+
+  before.sum(it => it.snaps_left) - after.sum(it => it.snaps_left)
+}
+
+test "however a day is meddled with, each closure uses one snap and night still comes" (
+  seed: u32,
+  moves: List<Move>,
+) {
+  set_time_limit(2m)
+  var garden = Garden(seed), closures = 0
+  garden.open_window()
+  for move in moves[..min(moves.size, 30)] {
+    before = traps_on(garden)
+    match move {
+      :wait(ticks) => for _ in 0..ticks % 64 { garden.advance() }
+      :tickle(number, leaf) => garden.tickle(number, leaf, 0)
+      :lure(number, lure) => garden.set_lure(number, lure)
+      :umbrella(number) => _ = garden.toggle_umbrella(number)
+    }
+
+    closures += count_closures(before, traps_on(garden))
+  }
+
+  expect garden.pots.sum(it => (it.plant?.today.snaps else 0)) == closures
+  for _ in 0..day_length + 30 * per_second { garden.advance() }
+  expect garden.day == 2
 }

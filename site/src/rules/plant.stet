@@ -67,6 +67,15 @@ pub fn Plant.spent(self) -> Int {
 // A reflex can't be held back, so this can go below zero.
 pub fn Plant.energy(self) -> Int { @reserve + @today.food - @spent() }
 
+// A plant's energy, leaving aside meals and digestion, less the price of the snaps that it has
+// left. If that stays the same, then each snap that was used has cost just its price.
+spec fn spare_energy(plant: Plant) -> Int {
+  plant.energy()
+    - plant.today.food
+    + plant.today.digestions * digestion_cost
+    - snaps_left(plant.leaves) * plant.seedling.genes.snap_cost()
+}
+
 fn Tally.count(edit self, event: Event?) {
   match event {
     some(:touch(touch)) => match touch.response {
@@ -86,6 +95,8 @@ fn Tally.count(edit self, event: Event?) {
 }
 
 pub fn Plant.tickle(edit self, number: LeafNumber, hair: Hair, edit dice: Dice) {
+  claim spare_energy(self) == spare_energy(old self)
+
   // Only the leaf that's tickled can be worn by it.
   claim every other in 0..3 { other == number or @leaves[other] == old @leaves[other] }
 
@@ -94,6 +105,8 @@ pub fn Plant.tickle(edit self, number: LeafNumber, hair: Hair, edit dice: Dice) 
 
 // Lets one tick pass. In rain, each leaf has one chance in `drop_gap` of being hit.
 pub fn Plant.advance(edit self, drop_gap: Int?, edit dice: Dice) {
+  claim spare_energy(self) == spare_energy(old self)
+
   for number in 0..3 {
     @today.count(@leaves[number].advance(@seedling.genes, edit dice))
     if drop_gap is some(gap) and dice.one_in(gap) {

@@ -1,4 +1,6 @@
-import test_tabs { BrowserTab, css, open_tab, wait }
+import json
+import test_tabs { BrowserTab, css, open_blank_tab, open_tab, wait }
+import ../rules/garden { Garden }
 
 with test_tabs
 
@@ -76,4 +78,36 @@ test "nothing can be tickled while the day is paused" {
   tab.click("Pause")
   tab.click(css(`[data-hair="0"]`))
   expect tab.is_disabled("Tickle") and charge(tab) == 0.0
+}
+
+// Opens a saved game in which a spider is about to land on Audrey's left leaf.
+fn open_before_a_visit() -> BrowserTab {
+  for seed in 0..100 {
+    var sill = Garden(u32(seed))
+    sill.set_lure(0, :moss)
+    sill.open_window()
+    saved_text = `{"garden":` + json.encode(sill) + "}"
+    for _ in 0..40 { sill.advance() }
+    audrey = sill.pots[0].plant else panic("the first pot is empty")
+    if audrey.leaves.map(it => it.visitor?.insect) != [:spider, none, none] { continue }
+
+    tab = open_blank_tab()
+    tab.store(:local, "flytrap-garden", saved_text)
+    tab.visit("/")
+    return tab
+  }
+
+  panic("no seed brings a spider that soon")
+}
+
+test "the lens follows an insect, unless it's told not to or a tickle is being studied" {
+  way = each("follows", "switched off", "tickled")
+  tab = open_before_a_visit()
+  if way == "switched off" { tab.click("Follow insects") }
+  tab.click("Resume")
+  if way == "tickled" { tab.click("Tickle") }
+  wait(840ms)
+  expect tab.texts(css(".leaves [aria-pressed=true]"))
+    == [if way == "follows" { "Left" } else { "Middle" }]
+  expect (caption(tab) == "A spider is looking around.") == (way == "follows")
 }

@@ -1,4 +1,6 @@
-import test_tabs { css, open_tab }
+import json
+import test_tabs { css, open_blank_tab, open_tab }
+import ../rules/garden { Garden }
 
 with test_tabs
 
@@ -31,4 +33,22 @@ test "the show is held on the season's last night, and its result is kept" {
   tab.click("Shows")
   expect tab.texts(css("[data-season=spring] .who"))[1] == "Audrey, with 41"
   expect tab.texts(css("[data-season=summer] .who"))[1] == "Not shown yet"
+}
+
+test "rosettes are drawn for the records, and three golds win the game" {
+  autumn_score = each(89, 90)
+  entrant = Garden(1).pots[0].plant?.seedling else panic("the first pot is empty")
+  records = [
+    Verdict { season: :spring, entrant, score: 75 },
+    Verdict { season: :summer, entrant, score: 62 },
+    Verdict { season: :autumn, entrant, score: autumn_score },
+  ]
+  sill = json.encode(Garden(1)).replace("[null,null,null]", json.encode(records))
+  tab = open_blank_tab()
+  tab.store(:local, "flytrap-garden", `{"garden":` + sill + "}")
+  tab.visit("/")
+  tab.click("Shows")
+  expect tab.texts(css(".rosette text"))
+    == ["1st", "1st", if autumn_score == 90 { "1st" } else { "2nd" }]
+  expect tab.is_visible("Gold in every season") == (autumn_score == 90)
 }

@@ -57,3 +57,24 @@ test "skipping a paused day leaves the next morning running" {
   tab.click("Back to the sill")
   expect tab.is_enabled("Tickle") and tab.is_disabled("Skip to night")
 }
+
+test "the day's line marks the rain where it falls" {
+  tab = open_tab("/")
+  style = tab.attribute(css(".timeline .wet"), "style") else ""
+  expect style.contains("left: 55%") and style.contains("width: 30%")
+}
+
+test "a plant that can't last the night says so" {
+  set_time_limit(1m)
+  tab = open_tab("/")
+  tab.set_frame_rate(4)
+  tab.click("Darwin")
+  for snap in 0..10 {
+    expect card(tab, 1, ".today") != "Must eat before night"
+    tab.click(css(".leaves button:nth-of-type({snap % 3 + 1})"))
+    tab.double_click("Tickle")
+    wait(2s)
+  }
+
+  expect card(tab, 1, ".energy") == "0 energy" and card(tab, 1, ".today") == "Must eat before night"
+}

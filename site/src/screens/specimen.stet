@@ -10,7 +10,7 @@ import ../rules/shows
 import ../rules/trial
 import ../words
 
-// A gnat is never digested, so it has no figure.
+// A gnat always slips out of a trap that's left to itself, so it has no figure.
 const prey: List<Insect> = [:spider, :fly, :beetle, :moth]
 
 pub view SpecimenCard(
