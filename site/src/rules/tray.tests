@@ -11,3 +11,15 @@ test "each sowing replaces the last, with seedlings of its own" {
   expect tray.seedlings.map(it => it.id) == [10, 11, 12, 13, 14, 15]
   expect tray.seedlings.all(it => it.generation == 6 and it.parents == ["Nipper", "Dido"])
 }
+
+test "a sowing draws on the genes of both parents" {
+  var tray = Tray(4), dice = Dice(1)
+  quick = genes.Genes { memory: 10, closing_time: 5, hairs: [80, 80, 80], blush: 0 }
+  slow = genes.Genes { ..quick, memory: 150 }
+  tray.sow_cross(
+    Seedling { id: 1, name: "Quick", genes: quick },
+    Seedling { id: 2, name: "Slow", genes: slow },
+    edit dice,
+  )
+  expect 0 < tray.seedlings.count(it => it.genes.memory < 50) < capacity
+}

@@ -31,6 +31,7 @@ test "a card shows that plant's own genes and trials, for the season that's chos
   expect tab.texts(css("[data-plant='2'] .counts .rate span"))
     == ["Catches flies", "Fooled by storms"]
   expect tab.texts(css("[data-plant='2'] .score strong")) == ["{flies - storms}"]
+  expect tab.attribute(css("[data-plant='2'] .rain .rate"), "style") == "--rate: {storms}%;"
 }
 
 test "a cross fills the tray, best first, and can't be made twice in a day" {
@@ -83,4 +84,15 @@ test "nothing is sown or potted while the window is open" {
   expect tab.texts(css(".sowing-status"))
     == ["The window is open. Sowing and potting wait for the morning."]
   expect tab.is_disabled("Keep Dido")
+}
+
+test "a card names the medal that its score would win" {
+  tab = open_nursery()
+  expect tab.count(css(".medal")) == 0
+  tab.click("Sow wild seed instead")
+  scores = tab.texts(css(".tray .score strong")).filter_map(it => it.to_int())
+  expected = scores
+    .filter(it => it >= 45)
+    .map(it => if it >= 75 { "Gold" } else if it >= 60 { "Silver" } else { "Bronze" })
+  expect not expected.is_empty() and tab.texts(css(".medal")).join(" ") == expected.join(" ")
 }

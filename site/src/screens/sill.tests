@@ -11,6 +11,7 @@ test "a snap takes its cost from that plant alone, and says so on the sill" {
   tab.click("Darwin")
   tab.double_click("Tickle")
   expect tab.texts(css(".energy")) == ["60 energy", "54 energy", "60 energy"]
+  expect tab.attribute(css("[data-card='1'] .reserve div"), "style") == "width: 54%;"
   expect card(tab, 1, ".today") == "0 meals from 1 snap"
   expect tab.texts(css(".scene .notice")) == ["Snap −6"]
 }
@@ -35,15 +36,21 @@ test "a third umbrella is refused until one is taken down" {
   expect tab.count(css(".canopy")) == 2 and tab.count(css("[data-pot='2'] .canopy")) == 1
 }
 
-test "a day that's left to run brings rain, and then night" {
+test "a day that's left to run brings rain, and then a night that's saved" {
+  set_time_limit(1m)
   tab = open_tab("/")
   tab.set_frame_rate(4)
   tab.click("Faster")
+  tab.click("Umbrella for Darwin")
   tab.click("Open the window")
   expect tab.count(css(".rainfall")) == 0
   wait(9s)
-  expect tab.count(css(".rainfall")) == 4
+
+  // The rain reaches the sill, except where it stops at an umbrella.
+  expect tab.count(css(".rainfall:has([y2='392'])")) == 3
+  expect tab.count(css(".rainfall:has([y2='80']) + [data-pot='1']")) == 1
   wait(12s)
+  tab.reload()
   expect tab.is_visible("Night falls")
   tab.press("escape")
   expect tab.texts(css(".calendar")) == ["Spring, day 2 of 4 · Year 1"]
