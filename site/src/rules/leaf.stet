@@ -4,6 +4,7 @@ import ./dice { Dice }
 import ./genes { Genes }
 import ./hairs { Hair, Spot }
 import ./insects { Insect, Visitor }
+import ./laws
 import ./ticks { per_second }
 import ./trap { Response, Trap }
 
@@ -28,8 +29,20 @@ pub type Leaf {
   pub readonly now: Int = 0,
   pub readonly log: List<Entry> = [],
 }
+  claim if @visitor is some(visitor) { can_be_on(visitor, @trap) }
+  claim @log.all(entry => entry.at <= @now)
 
 pub Leaf is Json
+
+// Nothing strolls on a closed trap, and nothing is held in an open one.
+spec fn can_be_on(visitor: Visitor, host: Trap) -> Bool {
+  match visitor.activity {
+    :arriving | :wandering => host.phase == :open
+    :bolting => host.phase == :closing
+    :caught => host.phase is :shut | :digesting
+    :leaving => true
+  }
+}
 
 pub fn Leaf.new() -> Leaf { Leaf {} }
 
@@ -51,6 +64,9 @@ pub fn Leaf.welcome(edit self, insect: Insect, edit dice: Dice) {
 
 // Every touch comes through here, and its cause only goes in the log.
 pub fn Leaf.touch(edit self, hair: Hair, cause: Cause, edit dice: Dice) -> Event {
+  claim laws.is_touched_once(old self, self)
+  claim @log.last()?.event == result
+  claim result is :touch(it) and (it.cause, it.hair, it.charge) == (cause, hair, old @trap.charge)
   claim @trap.snaps_left == old @trap.snaps_left - snaps_in(result)
   claim (snaps_in(result) == 1)
     == (old @trap.phase == :open and old @trap.charge + trap.touch_charge > trap.threshold)
@@ -80,9 +96,12 @@ pub fn Leaf.catch_drop(edit self, genes: Genes, edit dice: Dice) -> Event? {
 
 // Lets one tick pass.
 pub fn Leaf.advance(edit self, genes: Genes, edit dice: Dice) -> Event? {
+  claim laws.is_a_tick_later(old self, self, genes)
   claim @trap.snaps_left == old @trap.snaps_left - snaps_in(result)
 
   // There's no meal without digestion, and no closure on a leaf that has been left alone.
+  claim (if result is some(:meal(insect)) { insect.meal } else { 0 })
+    == laws.food_from(old self, self)
   claim if result is some(:meal(_)) { old @trap.phase == :digesting }
   claim if old @visitor is none { result is none }
 
@@ -91,22 +110,34 @@ pub fn Leaf.advance(edit self, genes: Genes, edit dice: Dice) -> Event? {
 
   was_digesting = @trap.phase == :digesting
   @trap.wait(genes.memory, genes.closing_time)
-  visitor = try @visitor
-  if was_digesting and @trap.phase != :digesting and visitor.activity == :caught {
+  edit visitor = @visitor else return none
+  has_arrived = visitor.advance()
+  if visitor.activity == :caught and @trap.phase is not :shut | :digesting {
+    // A trap that gives up waiting lets its visitor go.
+    if not was_digesting {
+      visitor.leave()
+      return none
+    }
+
     insect = visitor.insect
     @visitor = none
     return @record(:meal(insect))
   }
 
-  @move_visitor(genes, edit dice)
+  if visitor.activity == :bolting and @trap.phase == :shut {
+    visitor.struggle(edit dice)
+    return none
+  }
+
+  if has_arrived { @end_move(genes, edit dice) } else { none }
 }
 
-fn Leaf.move_visitor(edit self, genes: Genes, edit dice: Dice) -> Event? {
+// The visitor has got to where it was going.
+fn Leaf.end_move(edit self, genes: Genes, edit dice: Dice) -> Event? {
   edit visitor = @visitor else return none
   (insect, spot) = (visitor.insect, visitor.to)
-  has_arrived = visitor.advance()
   match visitor.activity {
-    :arriving | :wandering if has_arrived => {
+    :arriving | :wandering => {
       if visitor.steps_left <= 0 {
         visitor.leave()
         return none
@@ -115,15 +146,11 @@ fn Leaf.move_visitor(edit self, genes: Genes, edit dice: Dice) -> Event? {
       visitor.wander(edit dice)
       @touch(try hairs.brushed(spot, insect.reach, genes), :visitor(insect), edit dice)
     }
-    :bolting if @trap.phase == :shut => {
-      visitor.struggle(edit dice)
-      none
-    }
-    :bolting if has_arrived => {
+    :bolting => {
       visitor.leave()
       @record(:escape(insect))
     }
-    :caught if has_arrived and @trap.phase == :shut => {
+    :caught if @trap.phase == :shut => {
       if insect == :gnat and @trap.struggles > 0 {
         visitor.leave()
         return @record(:slip(insect))
@@ -133,11 +160,11 @@ fn Leaf.move_visitor(edit self, genes: Genes, edit dice: Dice) -> Event? {
       visitor.struggle(edit dice)
       @touch(dice.between(0, 5), :visitor(insect), edit dice)
     }
-    :leaving if has_arrived => {
+    :caught => none
+    :leaving => {
       @visitor = none
       none
     }
-    else => none
   }
 }
 

@@ -1,3 +1,5 @@
+import json
+
 const keen = Genes { memory: 150, closing_time: 5, hairs: [70, 70, 70], blush: 0 }
 
 // Everything that follows from one visit, apart from touches that only added charge.
@@ -74,4 +76,46 @@ test "a trap that's tickled into digesting gets no meal, and a visitor on its wa
   }
 
   expect leaf.is_free() and leaf.log.is_empty()
+}
+
+// A fly is on it, and a tickle has just set it off.
+fn sprung_leaf(genes: Genes, edit dice: Dice) -> Leaf {
+  var leaf = Leaf()
+  leaf.welcome(:fly, edit dice)
+  while leaf.visitor?.activity == :arriving { _ = leaf.advance(genes, edit dice) }
+  while leaf.trap.phase == :open { _ = leaf.touch(0, :tickle, edit dice) }
+  leaf
+}
+
+test "an insect that has got clear is never felt inside" (seed: u16) {
+  slow = Genes { ..keen, closing_time: 50 }
+  var dice = Dice(seed)
+  var leaf = sprung_leaf(slow, edit dice)
+  while leaf.visitor is not none {
+    expect leaf.advance(slow, edit dice) is none | some(:escape(:fly))
+    expect leaf.trap.struggles == 0
+  }
+
+  expect leaf.trap.phase == :shut
+}
+
+test "a trap that gives up waiting lets its visitor go, and gets no meal" {
+  var dice = Dice(1)
+  var leaf = sprung_leaf(keen, edit dice)
+  while leaf.trap.phase != :shut { _ = leaf.advance(keen, edit dice) }
+
+  // No insect lies still for this long, but a save could say that one does.
+  leaf.visitor = leaf.visitor.map(prey => Visitor { ..prey, duration: 2 * trap.patience })
+  for _ in 0..10 * per_second { expect leaf.advance(keen, edit dice) is none }
+  expect leaf.is_free() and leaf.trap.snaps_left == 3
+}
+
+test "a saved leaf can't have an insect caught in an open trap, or a touch that's yet to come" {
+  var leaf = Leaf(), dice = Dice(1)
+  leaf.welcome(:fly, edit dice)
+  _ = leaf.touch(0, :tickle, edit dice)
+  text = json.encode(leaf)
+  expect json.try_decode<Leaf>(text) == leaf
+  expect json.try_decode<Leaf>(text.replace("arriving", "caught")) is none
+  expect json.try_decode<Leaf>(text.replace(`"at":0`, `"at":1`)) is none
 }

@@ -1,0 +1,100 @@
+// The game's three rules, as someone would check them who only sees a leaf before and after a
+// change. Nothing here is compiled into the page. It's what the claims in the other files name.
+import ./genes { Genes }
+import ./insects { Activity }
+import ./leaf { Leaf }
+import ./trap { Trap, threshold, touch_charge }
+
+// The rest of this file goes by these names, and README.md by the numbers.
+claim trap.snaps_per_leaf == 4 and trap.struggles_to_digest == 3
+
+pub spec fn has_closed(before: Trap, after: Trap) -> Bool {
+  before.phase != :closing and after.phase == :closing
+}
+
+pub spec fn has_begun_digesting(before: Trap, after: Trap) -> Bool {
+  before.phase != :digesting and after.phase == :digesting
+}
+
+spec fn has_been_open(before: Trap, after: Trap) -> Bool {
+  before.phase == :open or (before.phase == :reopening and after.phase != :reopening)
+}
+
+// Rule 1. `held` is what fading has left of its charge. The touches are counted, whatever caused
+// them.
+spec fn closes_by_charge(before: Trap, after: Trap, held: Int, touches: Int) -> Bool {
+  charge = held + touches * touch_charge
+  if not has_been_open(before, after) {
+    after.phase != :open and not has_closed(before, after)
+  } else if charge > threshold {
+    after.phase == :closing
+  } else {
+    after.phase == :open and after.charge == charge
+  }
+}
+
+// Rule 2. The count starts from nothing when the lobes meet, and goes up by one for each touch.
+spec fn digests_by_touches(before: Trap, after: Trap, touches: Int) -> Bool {
+  inside = if before.phase == :shut { before.struggles + touches } else { 0 }
+  has_begun_digesting(before, after) == (inside >= trap.struggles_to_digest)
+    and (after.phase != :shut or (before.phase is :closing | :shut and after.struggles == inside))
+}
+
+// Rule 3.
+spec fn pays_one_snap(before: Trap, after: Trap) -> Bool {
+  after.snaps_left == before.snaps_left - (if has_closed(before, after) { 1 } else { 0 })
+}
+
+spec fn keeps_the_rules(before: Trap, after: Trap, held: Int, touches: Int) -> Bool {
+  closes_by_charge(before, after, held, touches)
+    and digests_by_touches(before, after, touches)
+    and pays_one_snap(before, after)
+}
+
+// The touches that a leaf's log has for its latest tick.
+pub spec fn latest_touches(seen: Leaf) -> Int {
+  seen.log.count(entry => entry.at == seen.now and entry.event is :touch(_))
+}
+
+spec fn has_visitor(seen: Leaf, activity: Activity) -> Bool {
+  seen.visitor is some(visitor) and visitor.activity == activity
+}
+
+// An insect is only caught if it was still running for the rim when the lobes met. It doesn't turn
+// into another on the way, and one that has got clear doesn't come back.
+spec fn catches_fairly(before: Leaf, after: Leaf) -> Bool {
+  later = after.visitor else return true
+  earlier = before.visitor else return later.activity is :arriving | :leaving
+  later.insect == earlier.insect and match later.activity {
+    :arriving => earlier.activity == :arriving
+    :wandering => earlier.activity is :arriving | :wandering
+    :bolting => earlier.activity is :arriving | :wandering | :bolting
+    :caught => earlier.activity is :bolting | :caught
+    :leaving => true
+  }
+}
+
+// A leaf has been touched once, and no time has passed.
+pub spec fn is_touched_once(before: Leaf, after: Leaf) -> Bool {
+  after.now == before.now
+    and latest_touches(after) == latest_touches(before) + 1
+    and keeps_the_rules(before.trap, after.trap, before.trap.charge, 1)
+    and catches_fairly(before, after)
+}
+
+// A tick has passed, in which the trap has felt just the touches that are in the log.
+pub spec fn is_a_tick_later(before: Leaf, after: Leaf, inherited: Genes) -> Bool {
+  (held, touches) = (trap.fade(before.trap.charge, inherited.memory), latest_touches(after))
+  after.now == before.now + 1
+    and keeps_the_rules(before.trap, after.trap, held, touches)
+    and catches_fairly(before, after)
+    // Rain and passers-by can't reach into a closed trap.
+    and (touches == 0 or has_been_open(before.trap, after.trap) or has_visitor(before, :caught))
+}
+
+// The food that a leaf has yielded, which takes a digestion that ended with an insect inside.
+pub spec fn food_from(before: Leaf, after: Leaf) -> Int {
+  prey = before.visitor else return 0
+  has_digested = before.trap.phase == :digesting and after.trap.phase != :digesting
+  if has_digested and prey.activity == :caught { prey.insect.meal } else { 0 }
+}
