@@ -3,6 +3,7 @@
 import ./genes { Genes }
 import ./insects { Activity }
 import ./leaf { Leaf }
+import ./plant { LeafNumber, Plant }
 import ./trap { Trap, threshold, touch_charge }
 
 // The rest of this file goes by these names, and README.md by the numbers.
@@ -97,4 +98,58 @@ pub spec fn food_from(before: Leaf, after: Leaf) -> Int {
   prey = before.visitor else return 0
   has_digested = before.trap.phase == :digesting and after.trap.phase != :digesting
   if has_digested and prey.activity == :caught { prey.insect.meal } else { 0 }
+}
+
+// What a leaf has done for its plant's energy.
+spec fn earnings_of(before: Leaf, after: Leaf, inherited: Genes) -> Int {
+  food_from(before, after)
+    - (if has_closed(before.trap, after.trap) { inherited.snap_cost() } else { 0 })
+    - (if has_begun_digesting(before.trap, after.trap) { plant.digestion_cost } else { 0 })
+}
+
+spec fn earnings(before: Plant, after: Plant) -> Int {
+  inherited = before.seedling.genes
+  earnings_of(before.leaves[0], after.leaves[0], inherited)
+    + earnings_of(before.leaves[1], after.leaves[1], inherited)
+    + earnings_of(before.leaves[2], after.leaves[2], inherited)
+}
+
+pub spec fn only_one_leaf_changes(before: Plant, after: Plant, number: LeafNumber) -> Bool {
+  earned = earnings_of(before.leaves[number], after.leaves[number], before.seedling.genes)
+  after.seedling == before.seedling
+    and after.exact_energy() == before.exact_energy() + earned
+    and every i in 0..3 { i == number or after.leaves[i] == before.leaves[i] }
+}
+
+pub spec fn plant_is_tickled(before: Plant, after: Plant, number: LeafNumber) -> Bool {
+  is_touched_once(before.leaves[number], after.leaves[number])
+    and only_one_leaf_changes(before, after, number)
+}
+
+pub spec fn plant_is_a_tick_later(before: Plant, after: Plant) -> Bool {
+  after.seedling == before.seedling
+    and after.exact_energy() == before.exact_energy() + earnings(before, after)
+    and every i in 0..3 {
+      is_a_tick_later(before.leaves[i], after.leaves[i], before.seedling.genes)
+    }
+}
+
+// A leaf that had used all of its snaps has given way to a new one.
+spec fn is_regrown(before: Leaf, after: Leaf) -> Bool {
+  before.trap.snaps_left == 0 and after == Leaf()
+}
+
+pub spec fn new_leaves(before: Plant, after: Plant) -> Int {
+  (if is_regrown(before.leaves[0], after.leaves[0]) { 1 } else { 0 })
+    + (if is_regrown(before.leaves[1], after.leaves[1]) { 1 } else { 0 })
+    + (if is_regrown(before.leaves[2], after.leaves[2]) { 1 } else { 0 })
+}
+
+pub spec fn plant_has_slept(before: Plant, after: Plant) -> Bool {
+  left = before.exact_energy() - plant.upkeep - new_leaves(before, after) * plant.leaf_cost
+  after.seedling == before.seedling
+    and after.exact_energy() == min(left, plant.max_reserve)
+    and every i in 0..3 {
+      after.leaves[i] == before.leaves[i] or is_regrown(before.leaves[i], after.leaves[i])
+    }
 }

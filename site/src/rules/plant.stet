@@ -4,6 +4,7 @@ import ./dice { Dice }
 import ./genes { Genes }
 import ./hairs { Hair }
 import ./insects { Insect }
+import ./laws
 import ./leaf { Event, Leaf }
 
 pub const digestion_cost = 2
@@ -65,12 +66,24 @@ pub fn Plant.spent(self) -> Int {
 }
 
 // A reflex can't be held back, so this can go below zero.
-pub fn Plant.energy(self) -> Int { @reserve + @today.food - @spent() }
+pub fn Plant.energy(self) -> Int {
+  claim result == @exact_energy()
+
+  @reserve + @today.food - @spent()
+}
+
+// The same for claims, where no sum can overflow.
+pub spec fn Plant.exact_energy(self) -> Int {
+  @reserve
+    + @today.food
+    - @today.snaps * @seedling.genes.snap_cost()
+    - @today.digestions * digestion_cost
+}
 
 // A plant's energy, leaving aside meals and digestion, less the price of the snaps that it has
 // left. If that stays the same, then each snap that was used has cost just its price.
 spec fn spare_energy(plant: Plant) -> Int {
-  plant.energy()
+  plant.exact_energy()
     - plant.today.food
     + plant.today.digestions * digestion_cost
     - snaps_left(plant.leaves) * plant.seedling.genes.snap_cost()
@@ -95,6 +108,7 @@ fn Tally.count(edit self, event: Event?) {
 }
 
 pub fn Plant.tickle(edit self, number: LeafNumber, hair: Hair, edit dice: Dice) {
+  claim laws.plant_is_tickled(old self, self, number)
   claim spare_energy(self) == spare_energy(old self)
 
   // Only the leaf that's tickled can be worn by it.
@@ -105,13 +119,22 @@ pub fn Plant.tickle(edit self, number: LeafNumber, hair: Hair, edit dice: Dice) 
 
 // Lets one tick pass. In rain, each leaf has one chance in `drop_gap` of being hit.
 pub fn Plant.advance(edit self, drop_gap: Int?, edit dice: Dice) {
+  claim laws.plant_is_a_tick_later(old self, self)
   claim spare_energy(self) == spare_energy(old self)
 
-  for number in 0..3 {
-    @today.count(@leaves[number].advance(@seedling.genes, edit dice))
-    if drop_gap is some(gap) and dice.one_in(gap) {
-      @today.count(@leaves[number].catch_drop(@seedling.genes, edit dice))
-    }
+  @advance_leaf(0, drop_gap, edit dice)
+  @advance_leaf(1, drop_gap, edit dice)
+  @advance_leaf(2, drop_gap, edit dice)
+}
+
+fn Plant.advance_leaf(edit self, number: LeafNumber, drop_gap: Int?, edit dice: Dice) {
+  claim laws.is_a_tick_later(old @leaves[number], @leaves[number], @seedling.genes)
+  claim laws.only_one_leaf_changes(old self, self, number)
+  claim spare_energy(self) == spare_energy(old self)
+
+  @today.count(@leaves[number].advance(@seedling.genes, edit dice))
+  if drop_gap is some(gap) and dice.one_in(gap) {
+    @today.count(@leaves[number].catch_drop(@seedling.genes, edit dice))
   }
 }
 
@@ -133,10 +156,11 @@ pub fn Plant.can_flower(self) -> Bool { @energy() >= energy_to_flower }
 
 pub fn Plant.flower(edit self) {
   require @can_flower()
-  claim @energy() == old @energy() - flower_cost
+  claim @exact_energy() == old @exact_energy() - flower_cost
+  claim @leaves == old @leaves and @seedling == old @seedling and @today == old @today
 
   // Flowering never leaves a plant too weak to last the night.
-  claim @energy() > upkeep
+  claim @exact_energy() > upkeep
 
   @reserve -= flower_cost
 }
@@ -144,15 +168,21 @@ pub fn Plant.flower(edit self) {
 // The night takes its upkeep, and each spent leaf is replaced if there's energy to spare. The plant
 // has starved if it's left with none. Returns the number of new leaves.
 pub fn Plant.sleep(edit self) -> Int {
+  claim laws.plant_has_slept(old self, self)
+  claim result == laws.new_leaves(old self, self)
+
   // A leaf that's still alive gets no snaps back.
   claim every i in 0..3 {
     old @leaves[i].trap.phase == :spent or @leaves[i] == old @leaves[i]
   }
 
-  claim @energy() == min(old @energy() - upkeep - result * leaf_cost, max_reserve)
+  claim @exact_energy() == min(old @exact_energy() - upkeep - result * leaf_cost, max_reserve)
+
+  // A spent leaf is only left if another would take the last of its energy.
+  claim @exact_energy() <= leaf_cost or @leaves.all(it => it.trap.phase != :spent)
 
   // Growing a leaf is never what starves a plant.
-  claim (@energy() > 0) == (old @energy() > upkeep)
+  claim (@exact_energy() > 0) == (old @exact_energy() > upkeep)
 
   var left = @energy() - upkeep, grown = 0
   for number in 0..3 {

@@ -28,6 +28,23 @@ test "a fly pays for its snap and its digestion, with a little over" {
   expect plant.energy() == 50 - 12 - 2 + 20
 }
 
+test "an insect feeds the plant only if it's digested, and a gnat that slips out isn't" {
+  (insect, closing_time, meal) = each((Insect.gnat, 5, 0), (Insect.fly, 50, 0), (Insect.fly, 5, 20))
+  var plant = Plant(Seedling { ..keen, genes: Genes { ..keen.genes, closing_time } }, 50)
+  var dice = Dice(1)
+  plant.welcome(insect, edit dice)
+  pass(edit plant, 1, edit dice)
+  for number in 0..3 {
+    while plant.leaves[number].visitor is not none and plant.today.snaps == 0 {
+      plant.tickle(number, 0, edit dice)
+    }
+  }
+
+  pass(edit plant, 15, edit dice)
+  meals = if meal > 0 { 1 } else { 0 }
+  expect plant.today == Tally { snaps: 1, digestions: meals, meals, food: meal }
+}
+
 test "rain can use up every snap, and put a plant in debt" {
   var plant = Plant(keen, 50), dice = Dice(1)
   pass(edit plant, 40, edit dice, drop_gap: 1)
