@@ -3,6 +3,7 @@ import json { Json }
 import ./dice { Dice }
 import ./genes { Genes }
 import ./hairs { Hair }
+import ./laws
 import ./plant { LeafNumber, Plant, Seedling, Tally }
 import ./pot { Lure, Pot }
 import ./seasons { Day, Rain, Season, Spell, day_length }
@@ -53,6 +54,17 @@ pub type Garden {
   dice: Dice,
 }
   claim @pots.count(it => it.has_umbrella) <= umbrellas
+  // Only these five can change a plant, and each says just how.
+  claim every pub method except [tickle, advance, run_until_night, cross, pot_seedling] {
+    every number in 0..4 { @pots[number].plant == old @pots[number].plant }
+  }
+  // However those change it, it gets no snaps back and no energy for nothing. Skipping to night
+  // takes many steps, and potting brings another plant.
+  claim every pub method except [run_until_night, pot_seedling] {
+    every number in 0..4 {
+      laws.gets_nothing_free(old @pots[number], @pots[number], @day > old @day)
+    }
+  }
 
 pub Garden is Json
 
@@ -96,6 +108,13 @@ pub fn Garden.toggle_umbrella(edit self, number: PotNumber) -> Bool {
 }
 
 pub fn Garden.tickle(edit self, number: PotNumber, leaf: LeafNumber, hair: Hair) {
+  claim every other in 0..4 { other == number or @pots[other] == old @pots[other] }
+  claim if old @pots[number].plant is some(before) {
+    @pots[number].plant is some(after) and laws.plant_is_tickled(before, after, leaf)
+  } else {
+    @pots[number].plant is none
+  }
+
   if edit @pots[number].plant is some(host) { host.tickle(leaf, hair, edit @dice) }
 }
 
@@ -108,31 +127,82 @@ pub fn Garden.dismiss_evening(edit self) { @evening = none }
 
 // Lets one tick pass. Night waits until every visitor has gone or been digested.
 pub fn Garden.advance(edit self) {
+  claim is_one_step(old self, self)
+
+  @advance_pots()
+  spec dusk = @pots
+  now = @clock else return
+  if now < day_length {
+    @clock = now + 1
+  } else if @pots.all(it => (it.plant?.is_settled() else true)) {
+    @end_day()
+    prove laws.sill_is_a_tick_later(old @pots, dusk) and laws.sill_has_slept(dusk, @pots)
+  }
+}
+
+// A tick has passed for every plant, and if that ended the day, so has a night.
+spec fn is_one_step(before: Garden, after: Garden) -> Bool {
+  if after.day == before.day { return laws.sill_is_a_tick_later(before.pots, after.pots) }
+  before.clock == day_length and after.day == before.day + 1 and any dusk: [Pot; 4] {
+    laws.sill_is_a_tick_later(before.pots, dusk) and laws.sill_has_slept(dusk, after.pots)
+  }
+}
+
+fn Garden.advance_pots(edit self) {
+  claim laws.sill_is_a_tick_later(old @pots, @pots)
+  claim @day == old @day and @clock == old @clock
+
   (season, rain) = (@season(), @rain())
   is_daylight = @clock is some(clock) and clock < day_length
   for number in 0..4 {
+    invariant every done in 0..number { laws.pot_is_a_tick_later(old @pots[done], @pots[done]) }
+    invariant every later in number..4 { @pots[later] == old @pots[later] }
+
     if is_daylight {
       @pots[number].admit_insects(season, rain is not none, edit @dice)
     }
 
     @pots[number].advance(rain, edit @dice)
   }
-
-  now = @clock else return
-  if now < day_length {
-    @clock = now + 1
-  } else if @pots.all(it => (it.plant?.is_settled() else true)) {
-    @end_day()
-  }
 }
 
 pub fn Garden.run_until_night(edit self) {
-  while @clock is not none { @advance() }
+  // It does nothing that watching the day wouldn't have done.
+  claim any steps: Steps { leads_to(old self, self, steps.count) }
+  claim @clock is none
+
+  spec var steps = 0
+  while @clock is not none {
+    invariant steps >= 0 and leads_to(old self, self, steps)
+
+    spec before = self
+    @advance()
+    prove leads_to(old self, before, steps) and is_one_step(before, self)
+    spec steps += 1
+  }
+
+  prove leads_to(old self, self, Steps { count: steps }.count)
+}
+
+// A count with no upper limit, which a plain Int in an `any` would have.
+spec data Steps { count: Int }
+
+spec fn leads_to(first: Garden, last: Garden, steps: Int) -> Bool {
+  if steps <= 0 { return last == first }
+  any before: Garden {
+    leads_to(first, before, steps - 1) and is_one_step(before, last)
+  }
 }
 
 fn Garden.end_day(edit self) {
+  claim laws.sill_has_slept(old @pots, @pots)
+  claim @day == old @day + 1
+
   var outcomes = List<Outcome>()
   for number in 0..4 {
+    invariant every done in 0..number { laws.pot_has_slept(old @pots[done], @pots[done]) }
+    invariant every later in number..4 { @pots[later] == old @pots[later] }
+
     edit sleeper = @pots[number].plant else continue
     outcome = pass_night(edit sleeper)
 
@@ -193,6 +263,7 @@ pub fn Garden.cross(edit self, first: PotNumber, second: PotNumber) {
     every number in 0..4 {
       paid = if number == first or number == second { plant.flower_cost } else { 0 }
       energy_in(@pots[number]) == energy_in(old @pots[number]) - paid
+        and is_same_but_for_energy(old @pots[number], @pots[number])
     }
   }
 
@@ -210,12 +281,25 @@ pub fn Garden.cross(edit self, first: PotNumber, second: PotNumber) {
   @has_sown_today = true
 }
 
-spec fn energy_in(place: Pot) -> Int { place.plant?.energy() else 0 }
+spec fn energy_in(place: Pot) -> Int { place.plant?.exact_energy() else 0 }
+
+spec fn is_same_but_for_energy(before: Pot, after: Pot) -> Bool {
+  earlier = before.plant else return after.plant is none
+  after.plant is some(later)
+    and (later.seedling, later.leaves, later.today)
+      == (earlier.seedling, earlier.leaves, earlier.today)
+}
 
 // Whatever was in the pot goes on the compost.
 pub fn Garden.pot_seedling(edit self, id: Int, number: PotNumber) {
   claim every other in 0..4 {
     (succeeds and other == number) or @pots[other] == old @pots[other]
+  }
+
+  claim if succeeds {
+    any seedling in old @tray.seedlings {
+      seedling.id == id and @pots[number].plant == Plant(seedling, seedling_energy)
+    }
   }
 
   if @clock is not none { fail Refusal.window_open }

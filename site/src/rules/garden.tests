@@ -88,10 +88,34 @@ test "a cross costs each parent 20, and there's one sowing a day" {
   expect garden.tray.seedlings.map(it => it.parents.size) == [0, 0, 0, 0, 0, 0]
 }
 
+fn wear_first_leaves(edit garden: Garden) {
+  for number in 0..3 {
+    garden.tickle(number, 0, 0)
+    garden.tickle(number, 0, 0)
+  }
+}
+
+test "a parent's leaves are as worn after a cross as before" {
+  var garden = Garden(1)
+  wear_first_leaves(edit garden)
+  garden.cross(0, 1)
+  expect traps_on(garden).map(it => it.snaps_left) == [3, 4, 4, 3, 4, 4, 3, 4, 4]
+}
+
+test "a show's winner comes home with its worn leaves" {
+  var garden = Garden(1)
+  wear_first_leaves(edit garden)
+  (garden.day, garden.clock) = (4, day_length)
+  garden.run_until_night()
+  expect garden.evening?.verdict is not none
+  expect traps_on(garden).map(it => it.snaps_left) == [3, 4, 4, 3, 4, 4, 3, 4, 4]
+}
+
 test "a cross needs two plants that can both flower" {
   var garden = Garden(1)
   expect garden.cross(0, 0) fails Refusal.needs_two
   expect garden.cross(0, 3) fails Refusal.needs_two
+  expect garden.cross(3, 0) fails Refusal.needs_two
   garden.pots[3].plant = Plant(garden.pots[0].plant?.seedling else panic("no founder"), 29)
   expect garden.cross(0, 3) fails Refusal.too_weak
   expect garden.cross(3, 0) fails Refusal.too_weak

@@ -4,6 +4,7 @@ import ./genes { Genes }
 import ./insects { Activity }
 import ./leaf { Leaf }
 import ./plant { LeafNumber, Plant }
+import ./pot { Pot }
 import ./trap { Trap, threshold, touch_charge }
 
 // The rest of this file goes by these names, and README.md by the numbers.
@@ -65,7 +66,7 @@ spec fn has_visitor(seen: Leaf, activity: Activity) -> Bool {
 // into another on the way, and one that has got clear doesn't come back.
 spec fn catches_fairly(before: Leaf, after: Leaf) -> Bool {
   later = after.visitor else return true
-  earlier = before.visitor else return later.activity is :arriving | :leaving
+  earlier = before.visitor else return later.activity != :caught
   later.insect == earlier.insect and match later.activity {
     :arriving => earlier.activity == :arriving
     :wandering => earlier.activity is :arriving | :wandering
@@ -134,6 +135,18 @@ pub spec fn plant_is_a_tick_later(before: Plant, after: Plant) -> Bool {
     }
 }
 
+// Insects may have set out for its empty leaves, but none has touched anything yet.
+pub spec fn has_only_gained_visitors(before: Plant, after: Plant) -> Bool {
+  after.seedling == before.seedling
+    and after.exact_energy() == before.exact_energy()
+    and every i in 0..3 {
+      (earlier, later) = (before.leaves[i], after.leaves[i])
+      (later.trap, later.now) == (earlier.trap, earlier.now)
+        and (later.visitor == earlier.visitor
+          or (earlier.visitor is none and has_visitor(later, :arriving)))
+    }
+}
+
 // A leaf that had used all of its snaps has given way to a new one.
 spec fn is_regrown(before: Leaf, after: Leaf) -> Bool {
   before.trap.snaps_left == 0 and after == Leaf()
@@ -151,5 +164,43 @@ pub spec fn plant_has_slept(before: Plant, after: Plant) -> Bool {
     and after.exact_energy() == min(left, plant.max_reserve)
     and every i in 0..3 {
       after.leaves[i] == before.leaves[i] or is_regrown(before.leaves[i], after.leaves[i])
+    }
+}
+
+pub spec fn pot_has_only_gained_visitors(before: Pot, after: Pot) -> Bool {
+  earlier = before.plant else return after.plant is none
+  after.plant is some(later) and has_only_gained_visitors(earlier, later)
+}
+
+pub spec fn pot_is_a_tick_later(before: Pot, after: Pot) -> Bool {
+  earlier = before.plant else return after.plant is none
+  after.plant is some(later) and plant_is_a_tick_later(earlier, later)
+}
+
+// A plant dies just when the night's upkeep takes the last of its energy.
+pub spec fn pot_has_slept(before: Pot, after: Pot) -> Bool {
+  sleeper = before.plant else return after.plant is none
+  woken = after.plant else return sleeper.exact_energy() <= plant.upkeep
+  woken.exact_energy() > 0 and plant_has_slept(sleeper, woken)
+}
+
+pub spec fn sill_is_a_tick_later(before: [Pot; 4], after: [Pot; 4]) -> Bool {
+  every number in 0..4 { pot_is_a_tick_later(before[number], after[number]) }
+}
+
+pub spec fn sill_has_slept(before: [Pot; 4], after: [Pot; 4]) -> Bool {
+  every number in 0..4 { pot_has_slept(before[number], after[number]) }
+}
+
+// What must never happen, however the rules above are worded.
+pub spec fn gets_nothing_free(before: Pot, after: Pot, is_overnight: Bool) -> Bool {
+  later = after.plant else return true
+  earlier = before.plant else return false
+  has_prey = earlier.leaves.any(it => it.trap.phase == :digesting and has_visitor(it, :caught))
+  later.seedling == earlier.seedling
+    and (later.exact_energy() <= earlier.exact_energy() or has_prey)
+    and every i in 0..3 {
+      had = earlier.leaves[i].trap.snaps_left
+      later.leaves[i].trap.snaps_left <= had or (had == 0 and is_overnight)
     }
 }

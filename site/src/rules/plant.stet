@@ -140,6 +140,8 @@ fn Plant.advance_leaf(edit self, number: LeafNumber, drop_gap: Int?, edit dice: 
 
 // The insect settles on any leaf that's open and empty, and passes by if there's none.
 pub fn Plant.welcome(edit self, insect: Insect, edit dice: Dice) {
+  claim laws.has_only_gained_visitors(old self, self)
+
   first = dice.between(0, 2)
   for offset in 0..3 {
     number = (first + offset) % 3

@@ -2,6 +2,7 @@
 import json { Json }
 import ./dice { Dice }
 import ./insects { Insect }
+import ./laws
 import ./plant { Plant }
 import ./seasons { Rain, Season }
 
@@ -24,13 +25,20 @@ pub fn Pot.traffic(self, insect: Insect, season: Season, is_raining: Bool) -> In
 
 // Gives each insect its chance to arrive in this tick.
 pub fn Pot.admit_insects(edit self, season: Season, is_raining: Bool, edit dice: Dice) {
+  claim laws.pot_has_only_gained_visitors(old self, self)
+  claim @has_umbrella == old @has_umbrella
+
   for insect in Insect.all {
+    invariant laws.pot_has_only_gained_visitors(old self, self)
+
     if dice.between(1, 10 * seasons.day_length) > @traffic(insect, season, is_raining) { continue }
     if edit @plant is some(host) { host.welcome(insect, edit dice) }
   }
 }
 
 pub fn Pot.advance(edit self, rain: Rain?, edit dice: Dice) {
+  claim laws.pot_is_a_tick_later(old self, self)
+
   drop_gap = if @has_umbrella { none } else { rain?.drop_gap }
   if edit @plant is some(host) { host.advance(drop_gap, edit dice) }
 }
