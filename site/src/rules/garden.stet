@@ -54,6 +54,10 @@ pub type Garden {
   dice: Dice,
 }
   claim @pots.count(it => it.has_umbrella) <= umbrellas
+  // A plant on the sill is never in the tray too, from where it could be potted with fresh leaves.
+  claim every number in 0..4 {
+    if @pots[number].plant is some(host) { has_left_the_tray(host.seedling.id, @tray) }
+  }
   // Only these five can change a plant, and each says just how.
   claim every pub method except [tickle, advance, run_until_night, cross, pot_seedling] {
     every number in 0..4 { @pots[number].plant == old @pots[number].plant }
@@ -67,6 +71,10 @@ pub type Garden {
   }
 
 pub Garden is Json
+
+spec fn has_left_the_tray(id: Int, seeds: Tray) -> Bool {
+  id < seeds.next_id and seeds.seedlings.all(it => it.id != id)
+}
 
 // Each founder is a passable start for one of the three seasons.
 pub fn Garden.new(seed: u32) -> Garden {
@@ -267,6 +275,23 @@ pub fn Garden.cross(edit self, first: PotNumber, second: PotNumber) {
     }
   }
 
+  // It's refused for these reasons and no others, and the seedlings are those two plants'.
+  claim succeeds
+    == (old @clock is none
+      and not old @has_sown_today
+      and first != second
+      and energy_in(old @pots[first]) >= plant.energy_to_flower
+      and energy_in(old @pots[second]) >= plant.energy_to_flower)
+  claim if succeeds {
+    @has_sown_today
+      and @tray.seedlings.size == tray.capacity
+      and @pots[first].plant is some(one)
+      and @pots[second].plant is some(other)
+      and @tray.seedlings.all(
+        it => genes.takes_after(it.genes, one.seedling.genes, other.seedling.genes)
+      )
+  }
+
   if @sowing_refusal() is some(refusal) { fail refusal }
   if first == second { fail Refusal.needs_two }
   var mother = @pots[first].plant else fail Refusal.needs_two
@@ -296,6 +321,7 @@ pub fn Garden.pot_seedling(edit self, id: Int, number: PotNumber) {
     (succeeds and other == number) or @pots[other] == old @pots[other]
   }
 
+  claim succeeds == (old @clock is none and (old @tray.seedlings).any(it => it.id == id))
   claim if succeeds {
     any seedling in old @tray.seedlings {
       seedling.id == id and @pots[number].plant == Plant(seedling, seedling_energy)

@@ -1,3 +1,4 @@
+import json
 import ./ticks { per_second }
 import ./trap
 
@@ -129,6 +130,14 @@ test "a seedling is potted once, and only in the morning" {
   expect garden.pot_seedling(5, 0) fails Refusal.no_seedling
   garden.open_window()
   expect garden.pot_seedling(6, 0) fails Refusal.window_open
+}
+
+test "a save can't have one plant both on the sill and in the tray" {
+  var garden = Garden(1)
+  garden.sow_wild()
+  text = json.encode(garden)
+  expect json.try_decode<Garden>(text) == garden
+  expect json.try_decode<Garden>(text.replace(`"id":4,`, `"id":3,`)) is none
 }
 
 type Move = wait(u8) | tickle(PotNumber, LeafNumber) | lure(PotNumber, Lure?) | umbrella(PotNumber)

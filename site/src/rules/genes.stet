@@ -39,14 +39,18 @@ spec fn is_near_time(child: Int, parent: Int) -> Bool {
 
 spec fn is_near_hair(child: Int, parent: Int) -> Bool { (child - parent).abs() <= 22 }
 
+pub spec fn takes_after(child: Genes, mother: Genes, father: Genes) -> Bool {
+  (is_near_time(child.memory, mother.memory) or is_near_time(child.memory, father.memory))
+    and (is_near_time(child.closing_time, mother.closing_time)
+      or is_near_time(child.closing_time, father.closing_time))
+    and every i in 0..3 {
+      is_near_hair(child.hairs[i], mother.hairs[i]) or is_near_hair(child.hairs[i], father.hairs[i])
+    }
+}
+
 // Each trait comes from one parent or the other, and drifts a little on the way.
 pub fn cross(mother: Genes, father: Genes, edit dice: Dice) -> Genes {
-  claim is_near_time(result.memory, mother.memory) or is_near_time(result.memory, father.memory)
-  claim is_near_time(result.closing_time, mother.closing_time)
-    or is_near_time(result.closing_time, father.closing_time)
-  claim every i in 0..3 {
-    is_near_hair(result.hairs[i], mother.hairs[i]) or is_near_hair(result.hairs[i], father.hairs[i])
-  }
+  claim takes_after(result, mother, father)
 
   memory = either(mother.memory, father.memory, edit dice)
   closing_time = either(mother.closing_time, father.closing_time, edit dice)

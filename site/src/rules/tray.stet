@@ -17,7 +17,14 @@ const names = [
 
 pub type Id = Int where it >= 1
 
-pub type Tray { pub readonly seedlings: List<Seedling> = [], next_id: Id }
+pub type Tray { pub readonly seedlings: List<Seedling> = [], pub readonly next_id: Id }
+  claim @seedlings.size <= capacity
+  // No two have the same id, and nor will any that's sown later.
+  claim @seedlings.all(it => it.id < @next_id)
+  // allow(slow-guard): there are six at most.
+  claim every later in 0..@seedlings.size {
+    every earlier in 0..later { @seedlings[earlier].id < @seedlings[later].id }
+  }
 
 pub Tray is Json
 
@@ -30,6 +37,9 @@ pub fn name_for(id: Id) -> Text {
 }
 
 pub fn Tray.sow_cross(edit self, mother: Seedling, father: Seedling, edit dice: Dice) {
+  claim is_sown_afresh(old self, self)
+  claim @seedlings.all(it => genes.takes_after(it.genes, mother.genes, father.genes))
+
   generation = max(mother.generation, father.generation) + 1
   @sow(
     generation,
@@ -38,7 +48,17 @@ pub fn Tray.sow_cross(edit self, mother: Seedling, father: Seedling, edit dice: 
   )
 }
 
-pub fn Tray.sow_wild(edit self, edit dice: Dice) { @sow(1, [], () => genes.wild(edit dice)) }
+pub fn Tray.sow_wild(edit self, edit dice: Dice) {
+  claim is_sown_afresh(old self, self)
+
+  @sow(1, [], () => genes.wild(edit dice))
+}
+
+spec fn is_sown_afresh(before: Tray, after: Tray) -> Bool {
+  after.seedlings.size == capacity
+    and after.next_id >= before.next_id
+    and after.seedlings.all(it => it.id >= before.next_id)
+}
 
 fn Tray.sow(edit self, generation: Int, parents: List<Text>, draw: fn() -> genes.Genes) {
   @seedlings.clear()
@@ -50,5 +70,8 @@ fn Tray.sow(edit self, generation: Int, parents: List<Text>, draw: fn() -> genes
 }
 
 pub fn Tray.lift(edit self, id: Int) -> Seedling? {
+  claim (result is none) == (old @seedlings).all(it => it.id != id)
+  claim @seedlings.all(it => it.id != id and (old @seedlings).has(it))
+
   @seedlings.remove(try @seedlings.find_where(it => it.id == id))
 }
