@@ -14,8 +14,20 @@ pub fn spot_of(hair: Hair, genes: Genes) -> Spot {
   Spot { x: if hair < 3 { -position } else { position }, y: (hair % 3 - 1) * 42 }
 }
 
+pub spec fn reaches(spot: Spot, reach: Int, hair: Hair, genes: Genes) -> Bool {
+  root = spot_of(hair, genes)
+  (root.x - spot.x) * (root.x - spot.x) + (root.y - spot.y) * (root.y - spot.y) <= reach * reach
+}
+
+pub spec fn reaches_any(spot: Spot, reach: Int, genes: Genes) -> Bool {
+  any hair in 0..6 { reaches(spot, reach, hair, genes) }
+}
+
 // The hair that's brushed by something of this reach. It's one touch, however many are that near.
 pub fn brushed(spot: Spot, reach: Int, genes: Genes) -> Hair? {
+  claim (result is not none) == reaches_any(spot, reach, genes)
+  claim if result is some(hair) { reaches(spot, reach, hair, genes) }
+
   for hair in 0..6 {
     root = spot_of(hair, genes)
     (across, along) = (root.x - spot.x, root.y - spot.y)

@@ -135,6 +135,13 @@ pub spec fn plant_is_a_tick_later(before: Plant, after: Plant) -> Bool {
     }
 }
 
+// None of its empty leaves has been touched in this tick.
+pub spec fn is_left_alone(before: Plant, after: Plant) -> Bool {
+  every i in 0..3 {
+    before.leaves[i].visitor is not none or latest_touches(after.leaves[i]) == 0
+  }
+}
+
 // Insects may have set out for its empty leaves, but none has touched anything yet.
 pub spec fn has_only_gained_visitors(before: Plant, after: Plant) -> Bool {
   after.seedling == before.seedling

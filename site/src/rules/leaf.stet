@@ -85,6 +85,16 @@ pub fn Leaf.catch_drop(edit self, genes: Genes, edit dice: Dice) -> Event? {
   claim @trap.snaps_left == old @trap.snaps_left - snaps_in(result)
   claim if old @trap.phase != :open { @trap == old @trap }
 
+  // On an open one it leaves a splash, and is one touch just when that reaches a hair.
+  claim if old @trap.phase == :open {
+    match @log[old @log.size..].map(entry => entry.event) {
+      [:splash(spot)] => not hairs.reaches_any(spot, drop_reach, genes)
+      [:splash(spot), :touch(it)] =>
+        it.cause == :raindrop and hairs.reaches(spot, drop_reach, it.hair, genes)
+      else => false
+    }
+  }
+
   if @trap.phase != :open { return none }
 
   // The lobes stand in a V, so more drops strike near the rim than deep inside.
@@ -104,6 +114,11 @@ pub fn Leaf.advance(edit self, genes: Genes, edit dice: Dice) -> Event? {
     == laws.food_from(old self, self)
   claim if result is some(:meal(_)) { old @trap.phase == :digesting }
   claim if old @visitor is none { result is none }
+
+  // An open trap is touched once for each foot that comes down on a hair, and by nothing else.
+  claim if old @trap.phase == :open {
+    laws.latest_touches(self) == (if steps_on_a_hair(old @visitor, genes) { 1 } else { 0 })
+  }
 
   @now += 1
   if @log.first() is some(oldest) and oldest.at < @now - log_span { _ = @log.remove(0) }
@@ -130,6 +145,14 @@ pub fn Leaf.advance(edit self, genes: Genes, edit dice: Dice) -> Event? {
   }
 
   if has_arrived { @end_move(genes, edit dice) } else { none }
+}
+
+spec fn steps_on_a_hair(guest: Visitor?, genes: Genes) -> Bool {
+  guest is some(walker)
+    and walker.activity is :arriving | :wandering
+    and walker.steps_left > 0
+    and walker.elapsed + 1 >= walker.duration
+    and hairs.reaches_any(walker.to, walker.insect.reach, genes)
 }
 
 // The visitor has got to where it was going.

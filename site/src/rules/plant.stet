@@ -120,6 +120,7 @@ pub fn Plant.tickle(edit self, number: LeafNumber, hair: Hair, edit dice: Dice) 
 // Lets one tick pass. In rain, each leaf has one chance in `drop_gap` of being hit.
 pub fn Plant.advance(edit self, drop_gap: Int?, edit dice: Dice) {
   claim laws.plant_is_a_tick_later(old self, self)
+  claim if drop_gap is none { laws.is_left_alone(old self, self) }
   claim spare_energy(self) == spare_energy(old self)
 
   @advance_leaf(0, drop_gap, edit dice)
@@ -130,6 +131,10 @@ pub fn Plant.advance(edit self, drop_gap: Int?, edit dice: Dice) {
 fn Plant.advance_leaf(edit self, number: LeafNumber, drop_gap: Int?, edit dice: Dice) {
   claim laws.is_a_tick_later(old @leaves[number], @leaves[number], @seedling.genes)
   claim laws.only_one_leaf_changes(old self, self, number)
+  claim if drop_gap is none and old @leaves[number].visitor is none {
+    laws.latest_touches(@leaves[number]) == 0
+  }
+
   claim spare_energy(self) == spare_energy(old self)
 
   @today.count(@leaves[number].advance(@seedling.genes, edit dice))

@@ -39,6 +39,13 @@ pub fn Pot.admit_insects(edit self, season: Season, is_raining: Bool, edit dice:
 pub fn Pot.advance(edit self, rain: Rain?, edit dice: Dice) {
   claim laws.pot_is_a_tick_later(old self, self)
 
+  // When it's dry, or under an umbrella, only a visitor can touch a leaf.
+  claim if (rain is none or old @has_umbrella)
+      and old @plant is some(before)
+      and @plant is some(after) {
+    laws.is_left_alone(before, after)
+  }
+
   drop_gap = if @has_umbrella { none } else { rain?.drop_gap }
   if edit @plant is some(host) { host.advance(drop_gap, edit dice) }
 }
