@@ -5,12 +5,18 @@ import widgets/tooltips
 import ./art/traps
 import ./game
 import ./keys
+import ./rules/garden
 import ./rules/seasons
 import ./screens/evening { EveningReport }
 import ./screens/guide { Guide }
 import ./screens/nursery { Nursery }
 import ./screens/shows { Shows }
 import ./screens/sill { Sill }
+
+// The rules are proved for one Garden, so the page mustn't trade it for a new one unasked.
+claim before game.start_over() { dialog.confirm returned true }
+claim never uses garden.Garden.new except [game.new_garden]
+claim never uses game.new_garden except [game.start_over, game.first_garden]
 
 table Screen | title: Str {
   sill       | "Sill"

@@ -15,7 +15,7 @@ data Save is Json { garden: Garden, tab: Int = 0 }
 var this_tab = Random.below(1_000_000_000)
 live saved = storage.slot<Save?>("flytrap-garden", none, on.outside_change: resume())
 
-pub var garden = @saved.value?.garden else new_garden()
+pub var garden = first_garden()
 
 // A day that was left partway through waits until it's resumed.
 pub var is_paused = @garden.clock is not none
@@ -30,6 +30,8 @@ pub const middle_hair: Hair = 4
 const fast_speed = 3.0
 
 fn new_garden() -> Garden { Garden(u32(Random.below(1_000_000_000))) }
+
+fn first_garden() -> Garden { @saved.value?.garden else new_garden() }
 
 fn save() { @saved.set(Save { garden: @garden, tab: @this_tab }) }
 
