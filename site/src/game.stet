@@ -20,6 +20,7 @@ pub var garden = first_garden()
 // A day that was left partway through waits until it's resumed.
 pub var is_paused = @garden.clock is not none
 pub var is_fast = false
+var unsaved_ticks = 0
 
 // The leaf that's under the lens.
 pub var watched_pot: PotNumber = 0
@@ -33,7 +34,10 @@ fn new_garden() -> Garden { Garden(u32(Random.below(1_000_000_000))) }
 
 fn first_garden() -> Garden { @saved.value?.garden else new_garden() }
 
-fn save() { @saved.set(Save { garden: @garden, tab: @this_tab }) }
+fn save() {
+  @saved.set(Save { garden: @garden, tab: @this_tab })
+  @unsaved_ticks = 0
+}
 
 // Takes over the game that another tab has saved. Only the tab that's being played in runs the day.
 fn resume() {
@@ -65,12 +69,13 @@ pub fn keep_time() {
   }
 }
 
-// A day is saved every second, and once more as it ends.
+// A day is saved every second, and once more as it ends. So is each snap, or a reload would give it
+// back. The ticks are counted here, since the sill's clock stops while night waits for a trap.
 fn advance() {
-  day = @garden.day
+  (day, snaps) = (@garden.day, @garden.snaps_today())
   @garden.advance()
-  is_on_the_second = @garden.clock is some(clock) and clock % per_second == 1
-  if is_on_the_second or @garden.day != day { save() }
+  if @garden.clock is not none { @unsaved_ticks += 1 }
+  if @unsaved_ticks >= per_second or @garden.snaps_today() != snaps or @garden.day != day { save() }
 }
 
 // Starts the day, or pauses or resumes one that has begun.

@@ -1,5 +1,6 @@
 import json
 import test_tabs { BrowserTab, css, open_blank_tab, open_tab, wait }
+import ./rules/seasons { day_length }
 
 with test_tabs
 
@@ -8,6 +9,10 @@ fn open_with(saved_text: Str) -> BrowserTab {
   tab.store(:local, "flytrap-garden", saved_text)
   tab.visit("/")
   tab
+}
+
+fn saved_in(tab: BrowserTab) -> Garden {
+  json.decode<Save>(tab.stored(:local, "flytrap-garden") else "").garden
 }
 
 test "a reload doesn't give back a snap, or lose a lure or an umbrella" {
@@ -42,6 +47,59 @@ test "a day that's reloaded waits, paused, where it had got to" {
   wait(3s)
   expect tab.is_visible("Resume") and tab.texts(css(".outlook")) == ["Shower in 17 s"]
 }
+
+fn ticks_later(start: Garden, ticks: Int) -> Garden {
+  var later = copy start
+  for _ in 0..ticks { later.advance() }
+  later
+}
+
+// A moment just after a whole second, when a trap is about to snap.
+fn just_before_a_snap() -> Garden {
+  for seed in 0..20 {
+    var played = Garden(u32(seed))
+    played.open_window()
+    played = ticks_later(played, 2)
+    while played.clock is not none and played.snaps_today() == 0 {
+      if ticks_later(played, 15).snaps_today() > 0 { return played }
+      played = ticks_later(played, per_second)
+    }
+  }
+
+  panic("no trap snapped early in a second")
+}
+
+test "a reload doesn't give back a snap that an insect or the rain has only just used" {
+  tab = open_with(json.encode(Save { garden: just_before_a_snap() }))
+  tab.set_frame_rate(10)
+  tab.click("Resume")
+  wait(700ms)
+  energies = tab.texts(css(".energy"))
+  expect energies != ["60 energy", "60 energy", "60 energy"]
+  tab.reload()
+  expect tab.texts(css(".energy")) == energies
+}
+
+test "a day is still saved each second while night waits for a trap" {
+  var played = Garden(1)
+  played.open_window()
+  played = ticks_later(played, day_length - 30)
+
+  // That shuts a trap with nothing in it, and has it digest for seven seconds.
+  number = played.pots[1].plant?.leaves.find_where(it => it.is_free())
+  for _ in 0..30 {
+    played.tickle(1, number else panic("no leaf is free"), 0)
+    played.advance()
+  }
+
+  tab = open_with(json.encode(Save { garden: played }))
+  tab.set_frame_rate(10)
+  tab.click("Resume")
+  wait(4300ms)
+  expect 3 * per_second <= age_of(saved_in(tab)) - age_of(played) <= 5 * per_second
+}
+
+fn age_of(sill: Garden) -> Int { sill.pots[1].plant?.leaves[0].now else panic("it has died") }
 
 test "two tabs share one sill, and only the one that was last played in runs the day" {
   (first, second) = (open_tab("/"), open_tab("/"))
@@ -80,7 +138,7 @@ test "a day on the page ends just as the rules say, whether it's watched or skip
 
   played.open_window()
   played.run_until_night()
-  expect json.decode<Save>(tab.stored(:local, "flytrap-garden") else "").garden == played
+  expect saved_in(tab) == played
 }
 
 test "a sill where everything has died can start again from wild seed" {

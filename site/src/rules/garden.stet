@@ -97,6 +97,8 @@ pub fn Garden.pot_of(self, id: Int) -> PotNumber? {
   PotNumber.of(try @pots.find_where(it => it.plant?.seedling.id == id))
 }
 
+pub fn Garden.snaps_today(self) -> Int { @pots.sum(it => (it.plant?.today.snaps else 0)) }
+
 // The rain that's falling now.
 pub fn Garden.rain(self) -> Rain? {
   (spell, clock) = (try @spell, try @clock)
