@@ -20,7 +20,7 @@ pub var garden = first_garden()
 // A day that was left partway through waits until it's resumed.
 pub var is_paused = @garden.clock is not none
 pub var is_fast = false
-var unsaved_ticks = 0
+var ticks_run = 0
 
 // The leaf that's under the lens.
 pub var watched_pot: PotNumber = 0
@@ -34,10 +34,7 @@ fn new_garden() -> Garden { Garden(u32(Random.below(1_000_000_000))) }
 
 fn first_garden() -> Garden { @saved.value?.garden else new_garden() }
 
-fn save() {
-  @saved.set(Save { garden: @garden, tab: @this_tab })
-  @unsaved_ticks = 0
-}
+fn save() { @saved.set(Save { garden: @garden, tab: @this_tab }) }
 
 // Takes over the game that another tab has saved. Only the tab that's being played in runs the day.
 fn resume() {
@@ -74,8 +71,9 @@ pub fn keep_time() {
 fn advance() {
   (day, snaps) = (@garden.day, @garden.snaps_today())
   @garden.advance()
-  if @garden.clock is not none { @unsaved_ticks += 1 }
-  if @unsaved_ticks >= per_second or @garden.snaps_today() != snaps or @garden.day != day { save() }
+  if @garden.clock is not none { @ticks_run += 1 }
+  is_on_the_second = @garden.clock is not none and @ticks_run % per_second == 0
+  if is_on_the_second or @garden.snaps_today() != snaps or @garden.day != day { save() }
 }
 
 // Starts the day, or pauses or resumes one that has begun.
