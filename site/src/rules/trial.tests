@@ -10,7 +10,10 @@ test "a specialist catches its own prey, and not the other's" {
 test "a short memory or deep hairs see through rain, and a plant with neither is fooled" {
   // A shower has about eight drops, and a third of them find these hairs. Worked out by hand, two
   // of those come within 0.4 seconds in about a quarter of showers.
-  expect 20 < fooled_rate(fly_catcher, :shower) < 30
+  // A hundred showers can be ten points out, so the sum is checked against two thousand.
+  fooled = List.filled_by(2000, seed => is_fooled_by(:shower, fly_catcher, seed))
+  expect 400 < fooled.count(it => it) < 600
+  expect fooled_rate(fly_catcher, :shower) == fooled[..100].count(it => it)
   expect fooled_rate(beetle_catcher, :shower) < 25
   expect fooled_rate(gullible, :shower) > 60
 }

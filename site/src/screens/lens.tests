@@ -82,7 +82,7 @@ test "nothing can be tickled while the day is paused" {
 
 // Opens a saved game in which a spider is about to land on Audrey's left leaf.
 fn open_before_a_visit() -> BrowserTab {
-  for seed in 0..100 {
+  for seed in 0..1000 {
     var sill = Garden(u32(seed))
     sill.set_lure(0, :moss)
     sill.open_window()

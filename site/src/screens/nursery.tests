@@ -1,4 +1,6 @@
-import test_tabs { BrowserTab, css, open_tab }
+import json
+import test_tabs { BrowserTab, css, open_blank_tab, open_tab }
+import ../rules/garden { Garden }
 import ../rules/genes { Genes }
 
 with test_tabs
@@ -86,8 +88,23 @@ test "nothing is sown or potted while the window is open" {
   expect tab.is_disabled("Keep Dido")
 }
 
+fn before_a_lucky_sowing() -> Garden {
+  for seed in 0..100 {
+    var sill = Garden(u32(seed))
+    sill.sow_wild()
+    if sill.tray.seedlings.any(it => trial.score(it.genes, :spring) >= 45) {
+      return Garden(u32(seed))
+    }
+  }
+
+  panic("no wild seed would win a medal")
+}
+
 test "a card names the medal that its score would win" {
-  tab = open_nursery()
+  tab = open_blank_tab()
+  tab.store(:local, "flytrap-garden", `{"garden":` + json.encode(before_a_lucky_sowing()) + "}")
+  tab.visit("/")
+  tab.click("Nursery")
   expect tab.count(css(".medal")) == 0
   tab.click("Sow wild seed instead")
   scores = tab.texts(css(".tray .score strong")).filter_map(it => it.to_int())

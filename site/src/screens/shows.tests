@@ -1,16 +1,25 @@
 import json
 import test_tabs { css, open_blank_tab, open_tab }
 import ../rules/garden { Garden }
+import ../rules/trial
 
 with test_tabs
+
+// The figure itself moves with the dice, and trial.tests checks how it's found.
+fn founders_score(number: Int, season: Season) -> Int {
+  founder = Garden(1).pots[number].plant else panic("that pot is empty")
+  trial.score(founder.seedling.genes, season)
+}
 
 test "each show lists its date, its marks and the best plant for it" {
   tab = open_tab("/")
   tab.click("Shows")
   expect tab.texts(css(".when")) == ["In 3 days", "In 7 days", "In 11 days"]
   expect tab.texts(css("[data-season=summer] dd")) == ["35", "50", "62"]
-  expect tab.texts(css("[data-season=spring] .who")) == ["Audrey, with 41", "Not shown yet"]
-  expect tab.texts(css("[data-season=autumn] .who")) == ["Mabel, with 39", "Not shown yet"]
+  expect tab.texts(css("[data-season=spring] .who"))
+    == ["Audrey, with {founders_score(0, :spring)}", "Not shown yet"]
+  expect tab.texts(css("[data-season=autumn] .who"))
+    == ["Mabel, with {founders_score(2, :autumn)}", "Not shown yet"]
 }
 
 test "the show is held on the season's last night, and its result is kept" {
@@ -27,11 +36,13 @@ test "the show is held on the season's last night, and its result is kept" {
   }
 
   expect tab.texts(css(".result h3")) == ["No medal at the Spring Show"]
-  expect tab.texts(css(".result p")) == ["Audrey scored 41. Bronze takes 45."]
+  expect tab.texts(css(".result p"))
+    == ["Audrey scored {founders_score(0, :spring)}. Bronze takes 45."]
   tab.click("Go to the nursery")
   expect tab.has_text(css(".score"), "Summer score")
   tab.click("Shows")
-  expect tab.texts(css("[data-season=spring] .who"))[1] == "Audrey, with 41"
+  expect tab.texts(css("[data-season=spring] .who"))[1]
+    == "Audrey, with {founders_score(0, :spring)}"
   expect tab.texts(css("[data-season=summer] .who"))[1] == "Not shown yet"
 }
 
