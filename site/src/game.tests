@@ -141,6 +141,23 @@ test "a day on the page ends just as the rules say, whether it's watched or skip
   expect saved_in(tab) == played
 }
 
+test "a tickle while the day runs is one touch, on the leaf that's under the lens" {
+  tab = open_tab("/")
+  tab.set_frame_rate(5)
+  tab.click("Darwin")
+  tab.click("Open the window")
+  tab.click("Tickle")
+  played = saved_in(tab)
+  tickles = played.pots
+    .filter_map(it => it.plant)
+    .map(
+      host => host.leaves.map(
+        it => it.log.count(entry => entry.event is :touch(touch) and touch.cause == :tickle)
+      )
+    )
+  expect played.clock is not none and tickles == [[0, 0, 0], [0, 1, 0], [0, 0, 0]]
+}
+
 test "a sill where everything has died can start again from wild seed" {
   set_time_limit(1m)
   var played = Garden(1)

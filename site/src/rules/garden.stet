@@ -4,6 +4,7 @@ import ./dice { Dice }
 import ./genes { Genes }
 import ./hairs { Hair }
 import ./laws
+import ./leaf { Leaf }
 import ./plant { LeafNumber, Plant, Seedling, Tally }
 import ./pot { Lure, Pot }
 import ./seasons { Day, Rain, Season, Spell, day_length }
@@ -138,6 +139,7 @@ pub fn Garden.dismiss_evening(edit self) { @evening = none }
 // Lets one tick pass. Night waits until every visitor has gone or been digested.
 pub fn Garden.advance(edit self) {
   claim is_one_step(old self, self)
+  claim never uses Leaf.touch except [Leaf.advance, Leaf.catch_drop]
 
   @advance_pots()
   spec dusk = @pots
@@ -161,6 +163,12 @@ spec fn is_one_step(before: Garden, after: Garden) -> Bool {
 fn Garden.advance_pots(edit self) {
   claim laws.sill_is_a_tick_later(old @pots, @pots)
   claim @day == old @day and @clock == old @clock
+
+  // Each pot gets the day's own weather, and keeps its lure and its umbrella.
+  claim before Pot.advance(_, falling, _) { falling == (old self).rain() }
+  claim every number in 0..4 {
+    @pots[number] == Pot { ..old @pots[number], plant: @pots[number].plant }
+  }
 
   (season, rain) = (@season(), @rain())
   is_daylight = @clock is some(clock) and clock < day_length
@@ -260,6 +268,7 @@ pub fn Garden.sowing_refusal(self) -> Refusal? {
 // Wild seed costs nothing, so a sill where everything has died can always start again.
 pub fn Garden.sow_wild(edit self) {
   claim succeeds == (old @clock is none and not old @has_sown_today)
+  claim if succeeds { @has_sown_today and @tray.seedlings.size == tray.capacity }
 
   if @sowing_refusal() is some(refusal) { fail refusal }
   @tray.sow_wild(edit @dice)

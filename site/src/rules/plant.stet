@@ -137,6 +137,10 @@ fn Plant.advance_leaf(edit self, number: LeafNumber, drop_gap: Int?, edit dice: 
 
   claim spare_energy(self) == spare_energy(old self)
 
+  // The tally has each meal, and nothing else as one.
+  claim @today.food == old @today.food + laws.food_from(old @leaves[number], @leaves[number])
+  claim @today.meals == old @today.meals + (if @today.food > old @today.food { 1 } else { 0 })
+
   @today.count(@leaves[number].advance(@seedling.genes, edit dice))
   if drop_gap is some(gap) and dice.one_in(gap) {
     @today.count(@leaves[number].catch_drop(@seedling.genes, edit dice))
