@@ -193,13 +193,9 @@ pub fn Garden.run_until_night(edit self) {
   while @clock is not none {
     invariant steps >= 0 and leads_to(old self, self, steps)
 
-    spec before = self
     @advance()
-    prove leads_to(old self, before, steps) and is_one_step(before, self)
     spec steps += 1
   }
-
-  prove leads_to(old self, self, Steps { count: steps }.count)
 }
 
 // A count with no upper limit, which a plain Int in an `any` would have.

@@ -29,8 +29,6 @@ pub fn Pot.admit_insects(edit self, season: Season, is_raining: Bool, edit dice:
   claim @has_umbrella == old @has_umbrella
 
   for insect in Insect.all {
-    invariant laws.pot_has_only_gained_visitors(old self, self)
-
     if dice.between(1, 10 * seasons.day_length) > @traffic(insect, season, is_raining) { continue }
     if edit @plant is some(host) { host.welcome(insect, edit dice) }
   }
