@@ -3,6 +3,7 @@ import json { Json }
 import ./dice { Dice }
 import ./insects { Insect }
 import ./laws
+import ./leaf { Leaf }
 import ./plant { Plant }
 import ./seasons { Rain, Season }
 
@@ -38,6 +39,7 @@ pub fn Pot.advance(edit self, rain: Rain?, edit dice: Dice) {
   claim laws.pot_is_a_tick_later(old self, self)
 
   // When it's dry, or under an umbrella, only a visitor can touch a leaf.
+  claim before Leaf.catch_drop() { rain is not none and not old @has_umbrella }
   claim if (rain is none or old @has_umbrella)
       and old @plant is some(before)
       and @plant is some(after) {
