@@ -187,3 +187,14 @@ test "a sill where everything has died can start again from wild seed" {
   tab.click("Sill")
   expect tab.texts(css(".name")) == ["Dido"] and tab.texts(css(".lens h2")) == ["Dido"]
 }
+
+test "a reload doesn't bring back a charge that has faded" {
+  tab = open_tab("/")
+  tab.set_frame_rate(4)
+  tab.click("Tickle")
+  wait(10s)
+  expect tab.texts(css(".charge")) == ["0.0 µC"]
+  tab.reload()
+  tab.click("Tickle")
+  expect tab.texts(css(".energy")) == ["60 energy", "60 energy", "60 energy"]
+}
