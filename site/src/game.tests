@@ -1,5 +1,6 @@
 import json
 import test_tabs { BrowserTab, css, open_blank_tab, open_tab, wait }
+import ./rules/dice { Dice }
 import ./rules/seasons { day_length }
 
 with test_tabs
@@ -198,3 +199,31 @@ test "a reload doesn't bring back a charge that has faded" {
   tab.click("Tickle")
   expect tab.texts(css(".energy")) == ["60 energy", "60 energy", "60 energy"]
 }
+
+// A page takes seconds to open, so this draws ten mornings and not the usual two hundred.
+test "a morning never comes back with more charge, or with a trap closed again" {
+  set_time_limit(1m)
+  (tickles, is_reloaded) = (each(1..=5), each(true, false))
+  var dice = Dice(tickles)
+  (tab, other) = (open_tab("/"), open_tab("/"))
+  tab.set_frame_rate(4)
+  other.hide()
+  for _ in 0..tickles {
+    tab.click("Tickle")
+    wait(250ms * dice.between(0, 6))
+  }
+
+  wait(1s * dice.between(0, 6))
+  (charge, closed) = (charge_in(tab), closed_in(tab))
+  (energies, scars) = (tab.texts(css(".energy")), tab.count(css(".scene .scar")))
+  back = if is_reloaded { tab } else { other }
+  if is_reloaded { back.reload() } else { back.show() }
+  expect charge_in(back) <= charge and closed_in(back) <= closed
+  expect back.texts(css(".energy")) == energies and back.count(css(".scene .scar")) == scars
+}
+
+fn charge_in(tab: BrowserTab) -> F64 {
+  tab.texts(css(".charge"))[0].cut(' ').0.to_float() else panic("the charge isn't a number")
+}
+
+fn closed_in(tab: BrowserTab) -> Int { tab.count(css(".scene .trap:not(.open)")) }
