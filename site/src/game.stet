@@ -32,13 +32,24 @@ const fast_speed = 3.0
 
 fn new_garden() -> Garden { Garden(u32(Random.below(1_000_000_000))) }
 
-fn first_garden() -> Garden { @saved.value?.garden else new_garden() }
+fn first_garden() -> Garden { saved_garden() else new_garden() }
+
+fn saved_garden() -> Garden? { restore(try @saved.value?.garden) }
+
+// A morning is only saved at each move, and there's no telling how long it went on after that. So
+// it comes back with its traps at rest, and never with a charge that the player has seen fade.
+fn restore(take sill: Garden) -> Garden {
+  claim if old sill.clock is none { result.is_at_rest() } else { result == old sill }
+
+  while sill.clock is none and not sill.is_at_rest() { sill.advance() }
+  sill
+}
 
 fn save() { @saved.set(Save { garden: @garden, tab: @this_tab }) }
 
 // Takes over the game that another tab has saved. Only the tab that's being played in runs the day.
 fn resume() {
-  @garden = @saved.value?.garden else return
+  @garden = saved_garden() else return
   @is_paused = @garden.clock is not none
 }
 

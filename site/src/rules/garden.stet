@@ -100,6 +100,11 @@ pub fn Garden.pot_of(self, id: Int) -> PotNumber? {
 
 pub fn Garden.snaps_today(self) -> Int { @pots.sum(it => (it.plant?.today.snaps else 0)) }
 
+// Whether no trap has a charge left to lose, or a closure to finish.
+pub fn Garden.is_at_rest(self) -> Bool {
+  @pots.all(place => (place.plant?.leaves.all(it => it.trap.is_at_rest()) else true))
+}
+
 // The rain that's falling now.
 pub fn Garden.rain(self) -> Rain? {
   (spell, clock) = (try @spell, try @clock)

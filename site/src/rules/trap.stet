@@ -57,6 +57,8 @@ pub fn Trap.new() -> Trap {
   Trap {}
 }
 
+pub fn Trap.is_at_rest(self) -> Bool { @phase is :open | :spent and @charge == 0 }
+
 // What's left of a charge one tick later.
 pub fn fade(charge: Charge, memory: Memory) -> Charge {
   claim if charge > 0 { result < charge } else { result == 0 }
