@@ -227,3 +227,10 @@ fn charge_in(tab: BrowserTab) -> F64 {
 }
 
 fn closed_in(tab: BrowserTab) -> Int { tab.count(css(".scene .trap:not(.open)")) }
+
+const unreadable_warning = "The sill that's saved in this browser can't be read. Your next move will replace it with this one."
+
+test "a player whose save can't be read is told so" {
+  expect open_with(json.encode(Save { garden: Garden(1) }).first_bytes(200))
+    .is_visible(unreadable_warning)
+}
