@@ -234,3 +234,32 @@ test "a player whose save can't be read is told so" {
   expect open_with(json.encode(Save { garden: Garden(1) }).first_bytes(200))
     .is_visible(unreadable_warning)
 }
+
+test "a save that can't be read is only replaced by a move that's made after a warning" {
+  set_time_limit(1m)
+  var played = Garden(1)
+  played.set_lure(0, :moss)
+  good = json.encode(Save { garden: played })
+  bad = each(
+    good.first_bytes(good.size - 1),
+    good.replace(`"snaps_left":4`, `"snaps_left":5`),
+    good.replace("moss", "a later version's lure"),
+  )
+
+  // It's there when the page opens, or another tab writes it in the middle of a day.
+  is_there_first = each(false, true)
+  tab = open_with(if is_there_first { bad } else { good })
+  tab.set_frame_rate(4)
+  if not is_there_first {
+    tab.click("Open the window")
+    expect not tab.is_visible(unreadable_warning)
+    tab.store(:local, "flytrap-garden", bad)
+  }
+
+  wait(3s)
+  expect tab.stored(:local, "flytrap-garden") == bad
+  expect tab.is_visible(unreadable_warning)
+  tab.click("Honey for Darwin")
+  expect saved_in(tab).pots[1].lure == :honey and not tab.is_visible(unreadable_warning)
+  expect tab.stored(:local, "flytrap-garden.unread") == bad
+}
