@@ -21,6 +21,7 @@ h1, h2, h3 { font-family: var(--font-heading) }
 .calendar { margin-inline-start: auto; color: var(--muted-foreground) }
 .calendar strong { color: var(--foreground) }
 .masthead [role="tablist"] { margin: 0 }
+.unreadable { margin-bottom: 0.9rem }
 main [role="tabpanel"] { margin: 0; padding: 0 }
 
 @media (max-width: 40rem) {

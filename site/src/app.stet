@@ -44,6 +44,11 @@ view Page() {
       <Calendar day={game.garden.day}/>
     </header>
     <main>
+      if game.is_save_unreadable {
+        <p class="alert warning unreadable" role="alert">
+          "The sill that's saved in this browser can't be read. Your next move will replace it with this one."
+        </p>
+      }
       <tabs.Panel id="screens">
         match @screen {
           :sill => <Sill/>

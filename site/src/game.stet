@@ -14,6 +14,7 @@ data Save is Json { garden: Garden, tab: Int = 0 }
 
 var this_tab = Random.below(1_000_000_000)
 live saved = storage.slot<Save?>("flytrap-garden", none, on.outside_change: resume())
+pub live is_save_unreadable = @saved.is_unreadable
 
 pub var garden = first_garden()
 
@@ -50,6 +51,13 @@ fn save() { @saved.set(Save { garden: @garden, tab: @this_tab }) }
 // Takes over the game that another tab has saved. Only the tab that's being played in runs the day.
 fn resume() {
   @garden = saved_garden() else return
+  @is_paused = @garden.clock is not none
+}
+
+// A save that can't be read isn't an outside change, and a day that ran on would write over it.
+task pause_for_unreadable_save {
+  run while @is_save_unreadable
+
   @is_paused = @garden.clock is not none
 }
 
