@@ -111,3 +111,17 @@ test "the lens follows an insect, unless it's told not to or a tickle is being s
     == [if way == "follows" { "Left" } else { "Middle" }]
   expect (caption(tab) == "A spider is looking around.") == (way == "follows")
 }
+
+test "scrolling a phone from over a hair doesn't tickle it, and a tap does" {
+  set_time_limit(1m)
+  tab = open_blank_tab()
+  tab.add_touch_screen()
+  tab.resize(390, 700)
+  tab.visit("/")
+  tab.finger_down(css(".close-up"), 52.0, -6.0)
+  tab.finger_move(css(".close-up"), 52.0, -100.0)
+  tab.finger_up()
+  expect charge(tab) == 0.0
+  tab.tap(css(`[data-hair="4"]`))
+  expect charge(tab) > 5.0
+}
