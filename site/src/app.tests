@@ -1,4 +1,4 @@
-import test_tabs { css, open_tab, wait }
+import test_tabs { css, open_blank_tab, open_tab, wait }
 
 with test_tabs
 
@@ -92,6 +92,23 @@ test "every screen fits a phone" {
     tab.click(title)
     expect not tab.overflows_horizontally(css("html"))
   }
+}
+
+// The browser cancels a touch when it takes it for a scroll.
+test "a touch that's canceled makes no move, wherever it began" {
+  set_time_limit(2m)
+  tab = open_blank_tab()
+  tab.add_touch_screen()
+  tab.resize(390, 4000)
+  tab.visit("/")
+  tab.click(each("Sill", "Nursery", "Field guide"))
+  (shown, saved) = (tab.screen(), tab.stored(:local, "flytrap-garden"))
+  for box in tab.bounding_boxes(css("button, input, [data-hair], [data-leaf]")) {
+    tab.finger_down(css("html"), box.x + box.width / 2.0, box.y + box.height / 2.0)
+    tab.cancel_touch()
+  }
+
+  expect tab.stored(:local, "flytrap-garden") == saved and tab.screen() == shown
 }
 
 test "nothing that's clicked at random breaks the page" {
