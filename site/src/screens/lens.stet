@@ -73,6 +73,7 @@ view LeafButton(number: LeafNumber, snaps_left: Int) {
   </button>
 }
 
+// A click on a hair is only a shortcut, since the Tickle button gives the same touch.
 view CloseUp(leaf: Leaf, genes: Genes) {
   <svg
     class="close-up"
@@ -88,11 +89,12 @@ view CloseUp(leaf: Leaf, genes: Genes) {
       squeeze = if leaf.trap.phase == :open { 1.0 } else { 0.6 }
       <circle
         class="hair-target"
+        role="presentation"
         data-hair={hair}
         cx={F64(root.x) * squeeze}
         cy={root.y - 6}
         r="21"
-        on.pointerdown={if event.button == 0 { game.tickle(hair) }}
+        on.click={game.tickle(hair)}
       />
     }
   </svg>
