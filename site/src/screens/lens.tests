@@ -125,3 +125,38 @@ test "scrolling a phone from over a hair doesn't tickle it, and a tap does" {
   tab.tap(css(`[data-hair="4"]`))
   expect charge(tab) > 5.0
 }
+
+// Audrey, given a memory of three seconds, was tickled two seconds ago. An insect is about to land
+// on her left leaf.
+fn partway_through_a_tickle() -> Garden {
+  for seed in 0..1000 {
+    text = json.encode(Garden(u32(seed))).replace(`"memory":55`, `"memory":150`)
+    var sill = json.decode<Garden>(text)
+    sill.open_window()
+    sill.tickle(0, 1, 0)
+    for _ in 0..100 { sill.advance() }
+    var later = copy sill
+    for _ in 0..15 { later.advance() }
+    if visits_in(sill) == [false, false, false] and visits_in(later) == [true, false, false] {
+      return sill
+    }
+  }
+
+  panic("no seed brings an insect just then")
+}
+
+fn visits_in(sill: Garden) -> List<Bool> {
+  audrey = sill.pots[0].plant else panic("the first pot is empty")
+  audrey.leaves.map(it => it.visitor is not none)
+}
+
+test "the lens stays on a long memory while it waits for the second tickle" {
+  tab = open_blank_tab()
+  tab.store(:local, "flytrap-garden", `{"garden":` + json.encode(partway_through_a_tickle()) + "}")
+  tab.visit("/")
+  tab.click("Resume")
+  expect caption(tab) == "One more touch now will snap it."
+  wait(500ms)
+  tab.click("Tickle")
+  expect tab.is_visible("Middle leaf, 3 snaps left")
+}
