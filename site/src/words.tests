@@ -28,3 +28,21 @@ expect captions(:fly, 5) == [
 
 expect captions(:fly, 50).has("The fly got away. Touches inside: 0 of 3.")
 expect captions(:gnat, 5).has("The gnat slipped between the teeth. Touches inside: 1 of 3.")
+
+test "a tickled leaf is quiet, for the lens to leave, only once it's said to be at rest" (
+  inherited: Genes,
+  gaps: List<u8>,
+) {
+  var watched = Leaf(), dice = Dice(1)
+  for gap in gaps[..min(gaps.size, 8)].map(it => Int(it)) + [20 * ticks.per_second] {
+    _ = watched.touch(0, :tickle, edit dice)
+    for _ in 0..gap {
+      _ = watched.advance(inherited, edit dice)
+      if watched.is_quiet() {
+        expect caption(watched).starts_with("Resting.") or caption(watched).starts_with("Worn out.")
+      }
+    }
+  }
+
+  expect watched.is_quiet()
+}
