@@ -55,7 +55,7 @@ fn open_caption(watched: Leaf) -> Text {
     return "A {guest.insect.name} is {if guest.activity == :leaving { "leaving" } else { "looking around" }}."
   }
 
-  if watched.trap.charge > trap.microcoulomb / 2 {
+  if watched.trap.charge > trap.faint_charge {
     return "It's forgetting. One touch wouldn't be enough now."
   }
 

@@ -191,7 +191,10 @@ fn Leaf.end_move(edit self, genes: Genes, edit dice: Dice) -> Event? {
   }
 }
 
-// Whether nobody is on it, and nothing has happened to it for a couple of seconds.
+// Whether nobody is on it, nothing has happened to it for a couple of seconds, and it has got over
+// any tickle.
 pub fn Leaf.is_quiet(self) -> Bool {
-  @visitor is none and not @log.any(entry => @now - entry.at < 2 * per_second)
+  if @visitor is not none or @log.any(entry => @now - entry.at < 2 * per_second) { return false }
+  was_tickled = @log.any(entry => entry.event is :touch(touch) and touch.cause == :tickle)
+  not was_tickled or (@trap.phase is :open | :spent and @trap.charge <= trap.faint_charge)
 }

@@ -8,6 +8,9 @@ pub const microcoulomb = 10_000
 pub const touch_charge = 10 * microcoulomb
 pub const threshold = 15 * microcoulomb
 
+// A charge this small is as good as forgotten, to someone who's watching.
+pub const faint_charge = microcoulomb / 2
+
 pub const snaps_per_leaf = 4
 pub const struggles_to_digest = 3
 
