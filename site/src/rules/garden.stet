@@ -70,8 +70,24 @@ pub type Garden {
       laws.gets_nothing_free(old @pots[number], @pots[number], @day > old @day)
     }
   }
+  // Only time ends a day, and only a sowing uses up the morning's.
+  claim every pub method except [advance, run_until_night] {
+    @day == old @day and (old @clock is none or @clock == old @clock)
+  }
+  claim every pub method except [advance, run_until_night, sow_wild, cross] {
+    @has_sown_today == old @has_sown_today
+  }
+  // What the player has bred and won isn't lost along the way.
+  claim every pub method except [sow_wild, cross, pot_seedling] { @tray == old @tray }
+  claim every pub method { keeps_records(old @records, @records) }
 
 pub Garden is Json
+
+spec fn keeps_records(before: [Verdict?; 3], after: [Verdict?; 3]) -> Bool {
+  every i in 0..3 {
+    if before[i] is some(best) { after[i] is some(later) and later.score >= best.score }
+  }
+}
 
 spec fn has_left_the_tray(id: Int, seeds: Tray) -> Bool {
   id < seeds.next_id and seeds.seedlings.all(it => it.id != id)
@@ -157,17 +173,27 @@ pub fn Garden.advance(edit self) {
   }
 }
 
-// A tick has passed for every plant, and if that ended the day, so has a night.
+// A tick has passed for every plant. If that ended the day, so has a night, and it's a morning on
+// which nothing has been sown.
 spec fn is_one_step(before: Garden, after: Garden) -> Bool {
-  if after.day == before.day { return laws.sill_is_a_tick_later(before.pots, after.pots) }
-  before.clock == day_length and after.day == before.day + 1 and any dusk: [Pot; 4] {
-    laws.sill_is_a_tick_later(before.pots, dusk) and laws.sill_has_slept(dusk, after.pots)
+  if after.day == before.day {
+    return laws.sill_is_a_tick_later(before.pots, after.pots)
+      and (after.clock is none) == (before.clock is none)
+      and after.has_sown_today == before.has_sown_today
   }
+
+  before.clock == day_length
+    and after.day == before.day + 1
+    and after.clock is none
+    and not after.has_sown_today
+    and any dusk: [Pot; 4] {
+      laws.sill_is_a_tick_later(before.pots, dusk) and laws.sill_has_slept(dusk, after.pots)
+    }
 }
 
 fn Garden.advance_pots(edit self) {
   claim laws.sill_is_a_tick_later(old @pots, @pots)
-  claim @day == old @day and @clock == old @clock
+  claim self == Garden { ..old self, pots: @pots, dice: @dice }
 
   // Each pot gets the day's own weather, and keeps its lure and its umbrella.
   claim before Pot.advance(_, falling, _) { falling == (old self).rain() }
@@ -215,7 +241,8 @@ spec fn leads_to(first: Garden, last: Garden, steps: Int) -> Bool {
 
 fn Garden.end_day(edit self) {
   claim laws.sill_has_slept(old @pots, @pots)
-  claim @day == old @day + 1
+  claim @day == old @day + 1 and @clock is none and not @has_sown_today
+  claim @tray == old @tray and keeps_records(old @records, @records)
 
   var outcomes = List<Outcome>()
   for number in 0..4 {
@@ -270,6 +297,7 @@ pub fn Garden.sowing_refusal(self) -> Refusal? {
 pub fn Garden.sow_wild(edit self) {
   claim succeeds == (old @clock is none and not old @has_sown_today)
   claim if succeeds { @has_sown_today and @tray.seedlings.size == tray.capacity }
+  claim if fails { identical(self, old self) }
 
   if @sowing_refusal() is some(refusal) { fail refusal }
   @tray.sow_wild(edit @dice)
@@ -338,6 +366,11 @@ pub fn Garden.pot_seedling(edit self, id: Int, number: PotNumber) {
     any seedling in old @tray.seedlings {
       seedling.id == id and @pots[number].plant == Plant(seedling, seedling_energy)
     }
+  }
+
+  // The others stay in the tray.
+  claim every waiting in old @tray.seedlings {
+    (succeeds and waiting.id == id) or @tray.seedlings.has(waiting)
   }
 
   if @clock is not none { fail Refusal.window_open }
