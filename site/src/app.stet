@@ -5,7 +5,9 @@ import widgets/tooltips
 import ./art/traps
 import ./game
 import ./keys
-import ./rules/garden
+import ./rules/garden { Garden }
+import ./rules/plant { Plant }
+import ./rules/pot { Pot }
 import ./rules/seasons
 import ./screens/evening { EveningReport }
 import ./screens/guide { Guide }
@@ -15,8 +17,18 @@ import ./screens/sill { Sill }
 
 // The rules are proved for one Garden, so the page mustn't trade it for a new one unasked.
 claim before game.start_over() { dialog.confirm returned true }
-claim never uses garden.Garden.new except [game.new_garden]
+claim never uses Garden.new except [game.new_garden]
 claim never uses game.new_garden except [game.start_over, game.first_garden]
+
+// Garden's claims only bind its methods, so no plain function may do their work.
+claim never uses Plant.new except [Garden.new, Garden.pot_seedling]
+claim never uses Plant.flower except [Garden.cross]
+claim never uses Plant.tickle except [Garden.tickle]
+claim never uses Plant.sleep except [Garden.advance]
+claim never uses Pot.advance except [Garden.advance]
+
+// Rain only reaches a plant by way of its pot, which has the umbrella.
+claim never uses Plant.advance except [Pot.advance]
 
 table Screen | title: Str {
   sill       | "Sill"

@@ -116,6 +116,14 @@ test "two tabs share one sill, and only the one that was last played in runs the
   expect first.is_visible("Pause") and second.is_visible("Resume")
 }
 
+test "a tab keeps its sill when the save is removed, and saves it at the next move" {
+  tab = open_tab("/")
+  tab.click("Honey for Darwin")
+  tab.store(:local, "flytrap-garden", none)
+  tab.click("Moss for Audrey")
+  expect saved_in(tab).pots.map(it => it.lure) == [:moss, :honey, none, none]
+}
+
 test "a save that's damaged, or has been given extra snaps, starts a new game" {
   var played = Garden(1)
   played.set_lure(0, :moss)
