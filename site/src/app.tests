@@ -64,6 +64,9 @@ test "the field guide gives each insect's figures" {
   tab.click("Field guide")
   expect tab.texts(css("[data-insect=beetle] dd")) == ["1.32 s", "0.88 s", "24 energy", "Autumn"]
   expect tab.texts(css("[data-insect=fly] dd")) == ["0.30 s", "0.38 s", "20 energy", "Summer"]
+  expect tab.texts(css("[data-insect=gnat] dd")) == ["0.32 s", "1.20 s", "1 energy", "Summer"]
+  expect tab.texts(css("[data-insect=moth] dd")) == ["0.60 s", "0.36 s", "22 energy", "Summer"]
+  expect tab.texts(css("[data-insect=spider] dd")) == ["0.72 s", "0.50 s", "18 energy", "Spring"]
 }
 
 test "starting over needs a yes, and lasts through a reload" {

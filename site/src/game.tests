@@ -39,6 +39,22 @@ test "a reload doesn't give a second sowing, or bring back a seedling that was p
   expect tab.texts(css(".name")) == ["Audrey", "Darwin", "Mabel", "Dido"]
 }
 
+test "a reload doesn't undo a cross, or bring back a report that has been read" {
+  set_time_limit(1m)
+  tab = open_tab("/")
+  tab.click("Nursery")
+  for label in ["Pick Audrey", "Pick Mabel", "Cross Audrey and Mabel"] { tab.click(label) }
+  tab.reload()
+  expect tab.texts(css(".energy")) == ["40 energy", "60 energy", "40 energy"]
+  expect saved_in(tab).tray.seedlings.size == 6
+  tab.click("Open the window")
+  tab.click("Skip to night")
+  expect tab.is_visible("Night falls")
+  tab.click("Back to the sill")
+  tab.reload()
+  expect not tab.is_visible("Night falls")
+}
+
 test "a day that's reloaded waits, paused, where it had got to" {
   tab = open_tab("/")
   tab.set_frame_rate(5)
