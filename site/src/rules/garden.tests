@@ -149,11 +149,29 @@ fn traps_on(garden: Garden) -> List<trap.Trap> {
 // Watches from outside, and compares the closures that it sees with the snaps that have gone.
 fn count_closures(before: [trap.Trap], after: [trap.Trap]) -> Int {
   for i, now in after {
-    has_closed = before[i].phase == :open and now.phase != :open
+    has_closed = before[i].phase != :closing and now.phase == :closing
     expect now.snaps_left == before[i].snaps_left - (if has_closed { 1 } else { 0 })
   }
 
   before.sum(it => it.snaps_left) - after.sum(it => it.snaps_left)
+}
+
+// It looks at every tick, since a trap can reopen and close again within one wait.
+fn watch_for(ticks: Int, edit garden: Garden) -> Int {
+  var closures = 0
+  for _ in 0..ticks {
+    before = traps_on(garden)
+    garden.advance()
+    closures += count_closures(before, traps_on(garden))
+  }
+
+  closures
+}
+
+test "a trap that closes just after it has reopened uses one more snap" {
+  var garden = Garden(64)
+  garden.open_window()
+  expect watch_for(1449, edit garden) == garden.snaps_today()
 }
 
 test "however a day is meddled with, each closure uses one snap and night still comes" (
@@ -166,7 +184,10 @@ test "however a day is meddled with, each closure uses one snap and night still 
   for move in moves[..min(moves.size, 30)] {
     before = traps_on(garden)
     match move {
-      :wait(ticks) => for _ in 0..ticks % 64 { garden.advance() }
+      :wait(ticks) => {
+        closures += watch_for(ticks % 64, edit garden)
+        continue
+      }
       :tickle(number, leaf) => garden.tickle(number, leaf, 0)
       :lure(number, lure) => garden.set_lure(number, lure)
       :umbrella(number) => _ = garden.toggle_umbrella(number)
