@@ -40,7 +40,14 @@ fn saved_garden() -> Garden? { restore(try @saved.value?.garden) }
 // A morning is only saved at each move, and there's no telling how long it went on after that. So
 // it comes back with its traps at rest, and never with a charge that the player has seen fade.
 fn restore(take sill: Garden) -> Garden {
-  claim if old sill.clock is none { result.is_at_rest() } else { result == old sill }
+  claim if old sill.clock is not none { result == old sill }
+  claim if old sill.clock is none {
+    every place in result.pots {
+      if place.plant is some(host) {
+        host.leaves.all(it => it.trap.charge == 0 and it.trap.phase is :open | :spent)
+      }
+    }
+  }
 
   while sill.clock is none and not sill.is_at_rest() { sill.advance() }
   sill
