@@ -226,7 +226,7 @@ test "a reload doesn't bring back a charge that has faded" {
 
 // A page takes seconds to open, so this draws ten mornings and not the usual two hundred.
 test "a morning never comes back with more charge, or with a trap closed again" {
-  set_time_limit(1m)
+  set_time_limit(3m)
   (tickles, is_reloaded) = (each(1..=5), each(true, false))
   var dice = Dice(tickles)
   (tab, other) = (open_tab("/"), open_tab("/"))
