@@ -16,3 +16,15 @@ header { display: flex; flex-wrap: wrap; align-items: baseline; justify-content:
 .umbrella[aria-pressed="true"] { background: #2f7792; border-color: #2f7792; color: #fff }
 .vacant { margin: auto; text-align: center; color: var(--muted-foreground) }
 .pot-card:has(.vacant) { border-style: dashed; background: none }
+
+/* On a phone each card still stands under its own pot, and is short so that the lens isn't far. */
+@media (max-width: 40rem) {
+  .pot-card { gap: 0.25rem; padding: 0.3rem 0.2rem 0.25rem; text-align: center }
+  header { display: grid; justify-content: stretch; justify-items: center }
+  .name { font-size: 0.9rem; overflow-wrap: anywhere; text-align: center }
+  .energy, .vacant { font-size: 0.75rem }
+  .today, .luring { min-height: 2.4em; font-size: 0.7rem; line-height: 1.2 }
+  .lures { grid-template-columns: repeat(2, minmax(0, 1fr)); gap: 0.15rem }
+  .umbrella { min-height: 2.4rem; padding-inline: 0; font-size: 0.75rem }
+  .umbrella :global(svg) { display: none }
+}

@@ -12,7 +12,5 @@
 @media (max-width: 40rem) {
   /* The advice changes at a tickle, and mustn't push the button out from under a finger. */
   .advice { min-height: 4.6rem }
-  /* The lens comes straight under the window, since the plants there are too small to watch. */
-  .window-side { display: contents }
-  .pot-cards { order: 1; grid-template-columns: repeat(2, minmax(0, 1fr)) }
+  .pot-cards { gap: 0.25rem }
 }

@@ -85,3 +85,19 @@ test "a plant that can't last the night says so" {
 
   expect card(tab, 1, ".energy") == "0 energy" and card(tab, 1, ".today") == "Must eat before night"
 }
+
+test "on a phone, each pot's lures and umbrella are right under it, on the first screen" {
+  set_time_limit(1m)
+  tab = open_tab("/")
+  tab.resize(360, 740)
+  (scene, lens) = (tab.bounding_box(css(".scene")), tab.bounding_box(css(".lens")))
+  for number in 0..3 {
+    left = scene.x + scene.width * F64(number) / 4.0
+    buttons = tab.bounding_boxes(css("[data-card='{number}'] :is(.lures button, .umbrella)"))
+    expect buttons.size == 5
+    for box in buttons {
+      expect scene.y + scene.height < box.y and box.y + box.height < min(lens.y, 740.0)
+      expect left <= box.x and box.x + box.width <= left + scene.width / 4.0
+    }
+  }
+}
