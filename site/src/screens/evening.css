@@ -9,4 +9,6 @@ h2 { font-size: 1.6rem; font-style: italic }
 @media (max-width: 40rem) {
   .evening { padding-inline: 0.75rem }
   .evening :global(:is(th, td)) { padding-inline: 0.15rem; font-size: 0.72rem }
+  /* "Rain snaps" takes two lines, or it would push the energy out of sight. */
+  .evening :global(th) { font-size: 0.65rem; white-space: normal; vertical-align: bottom }
 }

@@ -25,8 +25,8 @@ const columns: List<data_table.Column> = [
   data_table.column("name", "Plant", sortable: false),
   figure("meals", "Meals"),
   figure("snaps", "Snaps"),
-  figure("rain_snaps", "At rain"),
-  figure("food", "Ate"),
+  figure("rain_snaps", "Rain snaps"),
+  figure("food", "Food"),
   figure("spent", "Spent"),
   figure("overnight", "Overnight"),
   figure("energy", "Energy"),

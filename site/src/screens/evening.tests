@@ -1,5 +1,5 @@
 import json
-import test_tabs { css, open_blank_tab }
+import test_tabs { css, open_blank_tab, open_tab }
 import ../rules/garden { Garden }
 import ../rules/plant { Tally }
 
@@ -36,8 +36,18 @@ test "each figure is in its own column, and new leaves and deaths are told" {
   tab.store(:local, "flytrap-garden", `{"garden":` + with_report + "}")
   tab.visit("/")
   expect tab.texts(css("th"))
-    == ["Plant", "Meals", "Snaps", "At rain", "Ate", "Spent", "Overnight", "Energy"]
+    == ["Plant", "Meals", "Snaps", "Rain snaps", "Food", "Spent", "Overnight", "Energy"]
   expect tab.texts(css("td")).join(" ") == "Audrey 3 7 2 +56 -43 -23 50 Darwin 0 1 0 0 -6 -3 0"
   expect tab.texts(css(".night-news li"))
     == ["Audrey grew 2 new leaves.", "Darwin ran out of energy, and has died."]
+}
+
+test "every column is in sight on a phone" {
+  set_time_limit(1m)
+  tab = open_tab("/")
+  tab.resize(360, 740)
+  tab.click("Open the window")
+  tab.click("Skip to night")
+  (last, text) = (tab.bounding_box(css("th:last-child")), tab.bounding_box(css(".small-print")))
+  expect last.x + last.width <= text.x + text.width + 1.0
 }
