@@ -287,3 +287,37 @@ test "a save that can't be read is only replaced by a move that's made after a w
   expect saved_in(tab).pots[1].lure == :honey and not tab.is_visible(unreadable_warning)
   expect tab.stored(:local, "flytrap-garden.unread") == bad
 }
+
+// The game wrote these before it had a cold frame. Don't write them afresh.
+const old_morning: Str = embed "old_saves/morning.json"
+const old_midday: Str = embed "old_saves/midday.json"
+
+test "a game that was saved before the cold frame opens as it was" {
+  set_time_limit(1m)
+  is_midday = each(false, true)
+  tab = open_with(if is_midday { old_midday } else { old_morning })
+  expect not tab.is_visible(unreadable_warning)
+  if not is_midday {
+    expect tab.texts(css(".night-news li")) == [
+      "Audrey grew 1 new leaf.",
+      "Darwin ran out of energy, and has died.",
+      "Posy grew 2 new leaves.",
+    ]
+    tab.click("Back to the sill")
+  }
+
+  expect tab.is_visible("Resume") == is_midday
+  expect tab.texts(css(".name")) == ["Audrey", "Mabel", "Posy"]
+  expect tab.texts(css(".energy")).join(", ")
+    == (if is_midday {
+      "68 energy, 26 energy, 93 energy"
+    } else {
+      "68 energy, 30 energy, 100 energy"
+    })
+
+  expect tab.is_visible("Left leaf, 3 snaps left") and tab.is_visible("Middle leaf, 1 snap left")
+  tab.click("Shows")
+  expect tab.texts(css("[data-season=spring] .who"))[1] == "Posy, with 54"
+  tab.click("Nursery")
+  expect tab.texts(css(".tray h3")).sorted() == ["Basil", "Dido", "Gulliver", "Nipper", "Vesta"]
+}
