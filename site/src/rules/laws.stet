@@ -118,6 +118,7 @@ spec fn earnings(before: Plant, after: Plant) -> Int {
 pub spec fn only_one_leaf_changes(before: Plant, after: Plant, number: LeafNumber) -> Bool {
   earned = earnings_of(before.leaves[number], after.leaves[number], before.seedling.genes)
   after.seedling == before.seedling
+    and after.is_drowsy == before.is_drowsy
     and after.exact_energy() == before.exact_energy() + earned
     and every i in 0..3 { i == number or after.leaves[i] == before.leaves[i] }
 }
@@ -129,6 +130,7 @@ pub spec fn plant_is_tickled(before: Plant, after: Plant, number: LeafNumber) ->
 
 pub spec fn plant_is_a_tick_later(before: Plant, after: Plant) -> Bool {
   after.seedling == before.seedling
+    and after.is_drowsy == before.is_drowsy
     and after.exact_energy() == before.exact_energy() + earnings(before, after)
     and every i in 0..3 {
       is_a_tick_later(before.leaves[i], after.leaves[i], before.seedling.genes)
@@ -145,6 +147,7 @@ pub spec fn is_left_alone(before: Plant, after: Plant) -> Bool {
 // Insects may have set out for its empty leaves, but none has touched anything yet.
 pub spec fn has_only_gained_visitors(before: Plant, after: Plant) -> Bool {
   after.seedling == before.seedling
+    and after.is_drowsy == before.is_drowsy
     and after.exact_energy() == before.exact_energy()
     and every i in 0..3 {
       (earlier, later) = (before.leaves[i], after.leaves[i])
@@ -168,10 +171,32 @@ pub spec fn new_leaves(before: Plant, after: Plant) -> Int {
 pub spec fn plant_has_slept(before: Plant, after: Plant) -> Bool {
   left = before.exact_energy() - plant.upkeep - new_leaves(before, after) * plant.leaf_cost
   after.seedling == before.seedling
+    and not after.is_drowsy
     and after.exact_energy() == min(left, plant.max_reserve)
     and every i in 0..3 {
       after.leaves[i] == before.leaves[i] or is_regrown(before.leaves[i], after.leaves[i])
     }
+}
+
+// Nobody is on it, and it has no charge to lose and no closure to finish.
+pub spec fn is_still(seen: Leaf) -> Bool {
+  seen.visitor is none and seen.trap.charge == 0 and seen.trap.phase is :open | :spent
+}
+
+// Its traps have been waited for. Nothing has touched them, and nothing is paid or given back.
+pub spec fn has_come_to_rest(before: Plant, after: Plant) -> Bool {
+  (after.seedling, after.today, after.is_drowsy) == (before.seedling, before.today, before.is_drowsy)
+    and after.exact_energy() == before.exact_energy()
+    and every i in 0..3 {
+      (earlier, later) = (before.leaves[i], after.leaves[i])
+      is_still(later) and later.trap.snaps_left == earlier.trap.snaps_left and later.log == earlier.log
+    }
+}
+
+pub spec fn has_slept_in_frame(before: Plant, after: Plant) -> Bool {
+  (after.seedling, after.leaves) == (before.seedling, before.leaves)
+    and after.is_drowsy
+    and after.exact_energy() == before.exact_energy() - 1
 }
 
 pub spec fn pot_has_only_gained_visitors(before: Pot, after: Pot) -> Bool {

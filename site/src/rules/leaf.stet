@@ -191,6 +191,18 @@ fn Leaf.end_move(edit self, genes: Genes, edit dice: Dice) -> Event? {
   }
 }
 
+// Lets time pass with nobody on it and no rain, until its trap is at rest.
+pub fn Leaf.settle(edit self, genes: Genes) {
+  claim laws.is_still(self)
+  claim @trap.snaps_left == old @trap.snaps_left and @log == old @log
+
+  @visitor = none
+  while not @trap.is_at_rest() {
+    @now += 1
+    @trap.wait(genes.memory, genes.closing_time)
+  }
+}
+
 // Whether nobody is on it, nothing has happened to it for a couple of seconds, and it has got over
 // any tickle.
 pub fn Leaf.is_quiet(self) -> Bool {

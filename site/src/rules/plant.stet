@@ -9,6 +9,7 @@ import ./leaf { Event, Leaf }
 
 pub const digestion_cost = 2
 pub const upkeep = 3
+pub const frame_upkeep = 1
 pub const leaf_cost = 10
 pub const flower_cost = 20
 pub const energy_to_flower = 30
@@ -38,6 +39,8 @@ pub type Plant {
   pub readonly seedling: Seedling,
   pub readonly leaves: [Leaf; 3],
   pub readonly today: Tally = Tally {},
+  // Whether it spent last night in the cold frame.
+  pub readonly is_drowsy: Bool = false,
   // The energy that it would have if nothing had happened today.
   reserve: Int,
   snaps_at_dawn: Int,
@@ -163,7 +166,16 @@ pub fn Plant.is_settled(self) -> Bool {
   @leaves.all(it => it.visitor is none and it.trap.phase is :open | :reopening | :spent)
 }
 
-pub fn Plant.can_flower(self) -> Bool { @energy() >= energy_to_flower }
+// Waits until every charge has gone and every closure has finished, which costs nothing more.
+pub fn Plant.settle(edit self) {
+  claim laws.has_come_to_rest(old self, self)
+
+  @leaves[0].settle(@seedling.genes)
+  @leaves[1].settle(@seedling.genes)
+  @leaves[2].settle(@seedling.genes)
+}
+
+pub fn Plant.can_flower(self) -> Bool { not @is_drowsy and @energy() >= energy_to_flower }
 
 pub fn Plant.flower(edit self) {
   require @can_flower()
@@ -207,5 +219,16 @@ pub fn Plant.sleep(edit self) -> Int {
   @reserve = min(left, max_reserve)
   @today = Tally {}
   @snaps_at_dawn = snaps_left(@leaves)
+  @is_drowsy = false
   grown
+}
+
+// A night in the cold frame takes less, and grows nothing.
+pub fn Plant.sleep_in_frame(edit self) {
+  claim laws.has_slept_in_frame(old self, self)
+
+  @reserve = @energy() - frame_upkeep
+  @today = Tally {}
+  @snaps_at_dawn = snaps_left(@leaves)
+  @is_drowsy = true
 }

@@ -77,3 +77,27 @@ test "no more than a hundred is kept overnight" {
   var plant = Plant(keen, 130)
   expect plant.sleep() == 0 and plant.energy() == 100
 }
+
+test "settling leaves the traps just as waiting would" (tickles: List<(LeafNumber, u8)>) {
+  var plant = Plant(keen, 50), dice = Dice(1)
+  for (number, pause) in tickles[..min(tickles.size, 12)] {
+    for _ in 0..pause % 32 { plant.advance(none, edit dice) }
+    plant.tickle(number, 0, edit dice)
+  }
+
+  var waited = copy plant
+  pass(edit waited, 45, edit dice)
+  plant.settle()
+  expect plant.leaves.map(it => it.trap) == waited.leaves.map(it => it.trap)
+  expect (plant.energy(), plant.today) == (waited.energy(), waited.today)
+}
+
+test "a night in the frame takes 1 and grows no leaf, and it takes one on the sill to flower again" {
+  var plant = Plant(keen, 100)
+  waste_snaps(edit plant, 0, 4)
+  plant.sleep_in_frame()
+  expect plant.energy() == 100 - 48 - 1 and plant.today == Tally {}
+  expect plant.leaves.map(it => it.trap.snaps_left) == [0, 4, 4]
+  expect plant.is_drowsy and not plant.can_flower()
+  expect plant.sleep() == 1 and plant.can_flower()
+}
