@@ -5,6 +5,7 @@ import widgets/tooltips
 import ./art/traps
 import ./game
 import ./keys
+import ./rules/cold_frame { ColdFrame }
 import ./rules/garden { Garden }
 import ./rules/plant { Plant }
 import ./rules/pot { Pot }
@@ -25,6 +26,9 @@ claim never uses Plant.new except [Garden.new, Garden.pot_seedling]
 claim never uses Plant.flower except [Garden.cross]
 claim never uses Plant.tickle except [Garden.tickle]
 claim never uses Plant.sleep except [Garden.advance]
+claim never uses Plant.sleep_in_frame except [Garden.advance]
+claim never uses Plant.settle except [ColdFrame.exchange]
+claim never uses ColdFrame.exchange except [Garden.rest, Garden.wake]
 claim never uses Pot.advance except [Garden.advance]
 
 // Rain only reaches a plant by way of its pot, which has the umbrella.

@@ -1,5 +1,6 @@
-// The whole game: four pots on a sill, and the days that pass over them.
+// The whole game: four pots on a sill, a cold frame, and the days that pass over them.
 import json { Json }
+import ./cold_frame { ColdFrame, Nap }
 import ./dice { Dice }
 import ./genes { Genes }
 import ./hairs { Hair }
@@ -29,7 +30,12 @@ pub data Outcome is Json {
   energy: Int,
 }
 
-pub data Evening is Json { day: Day, outcomes: List<Outcome>, verdict: Verdict? = none }
+pub data Evening is Json {
+  day: Day,
+  outcomes: List<Outcome>,
+  verdict: Verdict? = none,
+  naps: List<Nap> = [],
+}
 
 pub table Refusal | reason: Str {
   window_open     | "The window is open. Sowing and potting wait for the morning."
@@ -37,6 +43,11 @@ pub table Refusal | reason: Str {
   needs_two       | "Pick two plants to cross."
   too_weak        | "A plant needs more energy to flower."
   no_seedling     | "That seedling has left the tray."
+  drowsy          | "A plant that spent last night in the frame can't flower today."
+  frame_shut      | "The window is open. The cold frame stays shut until the morning."
+  frame_full      | "The cold frame is full."
+  no_plant        | "That plant has left the sill."
+  no_sleeper      | "That plant has left the frame."
 }
 
 pub type Garden {
@@ -48,6 +59,7 @@ pub type Garden {
   // The report on the day before, until it has been read.
   pub readonly evening: Evening? = none,
   pub readonly tray: Tray,
+  pub readonly frame: ColdFrame = ColdFrame(),
   pub readonly has_sown_today: Bool = false,
   // The best result so far at each season's show.
   pub readonly records: [Verdict?; 3] = [none, none, none],
@@ -59,13 +71,33 @@ pub type Garden {
   claim every number in 0..4 {
     if @pots[number].plant is some(host) { has_left_the_tray(host.seedling.id, @tray) }
   }
-  // Only these five can change a plant, and each says just how.
-  claim every pub method except [tickle, advance, run_until_night, cross, pot_seedling] {
+  // Nor is a sleeper, and no plant is in two pots, in two of the frame's places, or in one of each.
+  claim every place in 0..6 {
+    if @frame.places[place] is some(sleeper) { has_left_the_tray(sleeper.seedling.id, @tray) }
+  }
+  claim every later in 0..10 {
+    if plant_at(@pots, @frame, later) is some(host) {
+      every earlier in 0..later {
+        plant_at(@pots, @frame, earlier)?.seedling.id != host.seedling.id
+      }
+    }
+  }
+  // Only these can change what's in a pot or in the frame, and each says just how.
+  claim every pub method except [
+    tickle,
+    advance,
+    run_until_night,
+    cross,
+    pot_seedling,
+    rest,
+    wake,
+  ] {
     every number in 0..4 { @pots[number].plant == old @pots[number].plant }
   }
-  // However those change it, it gets no snaps back and no energy for nothing. Skipping to night
-  // takes many steps, and potting brings another plant.
-  claim every pub method except [run_until_night, pot_seedling] {
+  claim every pub method except [advance, run_until_night, rest, wake] { @frame == old @frame }
+  // However those change a plant, it gets no snaps back and no energy for nothing. Skipping to
+  // night takes many steps, and potting and waking bring another plant.
+  claim every pub method except [run_until_night, pot_seedling, wake] {
     every number in 0..4 {
       laws.gets_nothing_free(old @pots[number], @pots[number], @day > old @day)
     }
@@ -87,6 +119,13 @@ spec fn keeps_records(before: [Verdict?; 3], after: [Verdict?; 3]) -> Bool {
   every i in 0..3 {
     if before[i] is some(best) { after[i] is some(later) and later.score >= best.score }
   }
+}
+
+// Counts through the four pots, and then through the frame's six places.
+spec fn plant_at(pots: [Pot; 4], frame: ColdFrame, at: Int) -> Plant? {
+  require 0 <= at < 10
+
+  if at < 4 { pots[at].plant } else { frame.places[at - 4] }
 }
 
 spec fn has_left_the_tray(id: Int, seeds: Tray) -> Bool {
@@ -180,12 +219,14 @@ spec fn is_one_step(before: Garden, after: Garden) -> Bool {
     return laws.sill_is_a_tick_later(before.pots, after.pots)
       and (after.clock is none) == (before.clock is none)
       and after.has_sown_today == before.has_sown_today
+      and after.frame == before.frame
   }
 
   before.clock == day_length
     and after.day == before.day + 1
     and after.clock is none
     and not after.has_sown_today
+    and laws.frame_has_slept(before.frame, after.frame)
     and any dusk: [Pot; 4] {
       laws.sill_is_a_tick_later(before.pots, dusk) and laws.sill_has_slept(dusk, after.pots)
     }
@@ -240,7 +281,7 @@ spec fn leads_to(first: Garden, last: Garden, steps: Int) -> Bool {
 }
 
 fn Garden.end_day(edit self) {
-  claim laws.sill_has_slept(old @pots, @pots)
+  claim laws.sill_has_slept(old @pots, @pots) and laws.frame_has_slept(old @frame, @frame)
   claim @day == old @day + 1 and @clock is none and not @has_sown_today
   claim @tray == old @tray and keeps_records(old @records, @records)
 
@@ -258,7 +299,8 @@ fn Garden.end_day(edit self) {
   }
 
   verdict = if seasons.is_show_day(@day) { @hold_show() } else { none }
-  @evening = Evening { day: @day, outcomes, verdict }
+  naps = @frame.pass_night()
+  @evening = Evening { day: @day, outcomes, verdict, naps }
   @day += 1
   @clock = none
   @has_sown_today = false
@@ -321,7 +363,9 @@ pub fn Garden.cross(edit self, first: PotNumber, second: PotNumber) {
       and not old @has_sown_today
       and first != second
       and energy_in(old @pots[first]) >= plant.energy_to_flower
-      and energy_in(old @pots[second]) >= plant.energy_to_flower)
+      and energy_in(old @pots[second]) >= plant.energy_to_flower
+      and (old @pots[first]).plant?.is_drowsy == false
+      and (old @pots[second]).plant?.is_drowsy == false)
   claim if succeeds {
     @has_sown_today
       and @tray.seedlings.size == tray.capacity
@@ -336,6 +380,7 @@ pub fn Garden.cross(edit self, first: PotNumber, second: PotNumber) {
   if first == second { fail Refusal.needs_two }
   var mother = @pots[first].plant else fail Refusal.needs_two
   var father = @pots[second].plant else fail Refusal.needs_two
+  if mother.is_drowsy or father.is_drowsy { fail Refusal.drowsy }
   if not mother.can_flower() or not father.can_flower() { fail Refusal.too_weak }
 
   mother.flower()
@@ -351,8 +396,8 @@ spec fn energy_in(place: Pot) -> Int { place.plant?.exact_energy() else 0 }
 spec fn is_same_but_for_energy(before: Pot, after: Pot) -> Bool {
   earlier = before.plant else return after.plant is none
   after.plant is some(later)
-    and (later.seedling, later.leaves, later.today)
-      == (earlier.seedling, earlier.leaves, earlier.today)
+    and (later.seedling, later.leaves, later.today, later.is_drowsy)
+      == (earlier.seedling, earlier.leaves, earlier.today, earlier.is_drowsy)
 }
 
 // Whatever was in the pot goes on the compost.
@@ -376,4 +421,77 @@ pub fn Garden.pot_seedling(edit self, id: Int, number: PotNumber) {
   if @clock is not none { fail Refusal.window_open }
   seedling = @tray.lift(id) else fail Refusal.no_seedling
   @pots[number].plant = Plant(seedling, seedling_energy)
+}
+
+// Why nothing can go into the frame or come out of it now, if that's so.
+pub fn Garden.frame_refusal(self) -> Refusal? {
+  if @clock is not none { :frame_shut } else { none }
+}
+
+// Why one more plant can't go into it, if that's so.
+pub fn Garden.resting_refusal(self) -> Refusal? {
+  if @frame_refusal() is some(refusal) { return refusal }
+  if @frame.free_place() is none { :frame_full } else { none }
+}
+
+pub fn Garden.rest(edit self, number: PotNumber) {
+  claim succeeds
+    == (old @clock is none and has_room(old @frame) and old @pots[number].plant is not none)
+  claim if fails { identical(self, old self) }
+  claim if succeeds {
+    @pots[number] == Pot {} and has_taken_in(old @frame, @frame, old @pots[number].plant)
+  }
+
+  claim every other in 0..4 { other == number or @pots[other] == old @pots[other] }
+
+  if @frame_refusal() is some(refusal) { fail refusal }
+  place = @frame.free_place() else fail Refusal.frame_full
+  resident = @pots[number].plant else fail Refusal.no_plant
+  _ = @frame.exchange(place, resident)
+  @pots[number] = Pot {}
+}
+
+// Whatever was in the pot takes the sleeper's place.
+pub fn Garden.wake(edit self, id: Int, number: PotNumber) {
+  claim succeeds == (old @clock is none and is_asleep(id, old @frame))
+  claim if fails { identical(self, old self) }
+  claim every other in 0..4 { other == number or @pots[other] == old @pots[other] }
+  claim if succeeds {
+    any place in 0..6 {
+      old @frame.places[place]?.seedling.id == id
+        and @pots[number] == Pot { ..old @pots[number], plant: old @frame.places[place] }
+        and is_refilled(old @frame, @frame, place, old @pots[number].plant)
+    }
+  }
+
+  if @frame_refusal() is some(refusal) { fail refusal }
+  place = @frame.place_of(id) else fail Refusal.no_sleeper
+  resident = @pots[number].plant.take()
+  @pots[number].plant = @frame.exchange(place, resident)
+}
+
+spec fn has_room(frame: ColdFrame) -> Bool {
+  any place in 0..6 { frame.places[place] is none }
+}
+
+spec fn is_asleep(id: Int, frame: ColdFrame) -> Bool {
+  any place in 0..6 { frame.places[place]?.seedling.id == id }
+}
+
+// That place now has the newcomer, at rest, and the others are as they were.
+spec fn is_refilled(
+  before: ColdFrame,
+  after: ColdFrame,
+  place: cold_frame.Place,
+  newcomer: Plant?,
+) -> Bool {
+  laws.is_put_to_rest(newcomer, after.places[place]) and every other in 0..6 {
+    other == place or after.places[other] == before.places[other]
+  }
+}
+
+spec fn has_taken_in(before: ColdFrame, after: ColdFrame, newcomer: Plant?) -> Bool {
+  any place in 0..6 {
+    before.places[place] is none and is_refilled(before, after, place, newcomer)
+  }
 }

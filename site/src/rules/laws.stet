@@ -1,5 +1,6 @@
 // The game's three rules, as someone would check them who only sees a leaf before and after a
 // change. Nothing here is compiled into the page. It's what the claims in the other files name.
+import ./cold_frame { ColdFrame }
 import ./genes { Genes }
 import ./insects { Activity }
 import ./leaf { Leaf }
@@ -185,11 +186,14 @@ pub spec fn is_still(seen: Leaf) -> Bool {
 
 // Its traps have been waited for. Nothing has touched them, and nothing is paid or given back.
 pub spec fn has_come_to_rest(before: Plant, after: Plant) -> Bool {
-  (after.seedling, after.today, after.is_drowsy) == (before.seedling, before.today, before.is_drowsy)
+  (after.seedling, after.today, after.is_drowsy)
+      == (before.seedling, before.today, before.is_drowsy)
     and after.exact_energy() == before.exact_energy()
     and every i in 0..3 {
       (earlier, later) = (before.leaves[i], after.leaves[i])
-      is_still(later) and later.trap.snaps_left == earlier.trap.snaps_left and later.log == earlier.log
+      is_still(later)
+        and later.trap.snaps_left == earlier.trap.snaps_left
+        and later.log == earlier.log
     }
 }
 
@@ -222,6 +226,23 @@ pub spec fn sill_is_a_tick_later(before: [Pot; 4], after: [Pot; 4]) -> Bool {
 
 pub spec fn sill_has_slept(before: [Pot; 4], after: [Pot; 4]) -> Bool {
   every number in 0..4 { pot_has_slept(before[number], after[number]) }
+}
+
+// A plant has gone into the frame at rest, or there was none to go in.
+pub spec fn is_put_to_rest(before: Plant?, after: Plant?) -> Bool {
+  earlier = before else return after is none
+  after is some(later) and has_come_to_rest(earlier, later)
+}
+
+// A sleeper dies just when the night's 1 energy is the last that it has.
+pub spec fn place_has_slept(before: Plant?, after: Plant?) -> Bool {
+  earlier = before else return after is none
+  later = after else return earlier.exact_energy() <= 1
+  later.exact_energy() > 0 and has_slept_in_frame(earlier, later)
+}
+
+pub spec fn frame_has_slept(before: ColdFrame, after: ColdFrame) -> Bool {
+  every place in 0..6 { place_has_slept(before.places[place], after.places[place]) }
 }
 
 // What must never happen, however the rules above are worded.

@@ -1,0 +1,125 @@
+import ./garden { Garden, PotNumber, Refusal }
+import ./pot { Pot }
+import ./ticks { per_second }
+import ./trap
+
+fn pass_day(edit sill: Garden) -> garden.Evening {
+  sill.open_window()
+  sill.run_until_night()
+  sill.evening else panic("the day had no evening")
+}
+
+fn potted(sill: Garden, number: PotNumber) -> Plant {
+  sill.pots[number].plant else panic("that pot is empty")
+}
+
+// Such as "Audrey 55 434", for its name, its energy and each leaf's snaps.
+fn figures(of: Plant) -> Text {
+  "{of.seedling.name} {of.energy()} {of.leaves.map(it => "{it.trap.snaps_left}").join("")}"
+}
+
+fn asleep(sill: Garden) -> Text { sill.frame.sleepers().map(it => figures(it)).join(", ") }
+
+fn snap(edit sill: Garden, number: PotNumber, leaf: plant.LeafNumber) {
+  sill.tickle(number, leaf, 0)
+  sill.tickle(number, leaf, 0)
+}
+
+test "a plant that's rested while it's closing wakes open, and has paid for its snap" {
+  var sill = Garden(1)
+  snap(edit sill, 0, 1)
+  expect potted(sill, 0).leaves[1].trap.phase == :closing
+  sill.rest(0)
+  expect asleep(sill) == "Audrey 55 434" and sill.pots[0] == Pot {}
+  sill.wake(1, 0)
+  expect figures(potted(sill, 0)) == "Audrey 55 434" and asleep(sill) == ""
+  expect potted(sill, 0).leaves[1].trap.phase == :open and not potted(sill, 0).is_drowsy
+  sill.cross(0, 1)
+  expect sill.pots.map(it => it.plant?.energy()) == [35, 40, 60, none]
+}
+
+test "no charge is kept in the frame" {
+  var sill = Garden(1)
+  sill.tickle(2, 1, 0)
+  sill.rest(2)
+  sill.wake(3, 2)
+  sill.tickle(2, 1, 0)
+  expect potted(sill, 2).leaves[1].trap.charge == 10 * trap.microcoulomb
+  expect figures(potted(sill, 2)) == "Mabel 60 444"
+}
+
+test "a sleeper grows no leaf, and is drowsy until it has had a night on the sill" {
+  var sill = Garden(1)
+  for _ in 0..4 {
+    for _ in 0..5 * per_second { sill.advance() }
+    snap(edit sill, 0, 1)
+  }
+
+  sill.rest(0)
+  expect asleep(sill) == "Audrey 40 404"
+  _ = pass_day(edit sill)
+  expect asleep(sill) == "Audrey 39 404"
+  sill.wake(1, 0)
+  expect sill.cross(0, 1) fails Refusal.drowsy
+  expect sill.cross(1, 0) fails Refusal.drowsy
+  sill.rest(0)
+  sill.wake(1, 3)
+  expect sill.cross(3, 1) fails Refusal.drowsy
+  sill.sow_wild()
+  _ = pass_day(edit sill)
+  expect not potted(sill, 3).is_drowsy
+}
+
+test "a plant that's rested in debt dies that night" {
+  var sill = Garden(1)
+  for _ in 0..4 {
+    for _ in 0..5 * per_second { sill.advance() }
+    for leaf in 0..3 { snap(edit sill, 1, leaf) }
+  }
+
+  sill.rest(1)
+  expect asleep(sill) == "Darwin -12 000"
+  expect pass_day(edit sill).naps == [Nap { id: 2, name: "Darwin", energy: -13 }]
+  expect asleep(sill) == ""
+}
+
+test "a sleeper isn't entered in a show, and one that's woken that morning is" {
+  var sill = Garden(1)
+  sill.rest(0)
+  for _ in 0..3 { _ = pass_day(edit sill) }
+  expect asleep(sill) == "Audrey 57 444"
+  var woken = copy sill
+  expect pass_day(edit sill).verdict?.entrant.name != "Audrey"
+  expect asleep(sill) == "Audrey 56 444"
+  woken.wake(1, 3)
+  expect pass_day(edit woken).verdict is some(it) and (it.entrant.name, it.score) == ("Audrey", 41)
+}
+
+test "a plant that a sleeper is woken over takes its place, at rest" {
+  var sill = Garden(1)
+  sill.rest(0)
+  sill.rest(2)
+  snap(edit sill, 1, 0)
+  sill.wake(1, 1)
+  expect asleep(sill) == "Darwin 54 344, Mabel 60 444"
+  expect sill.frame.sleepers()[0].leaves[0].trap.phase == :open
+  expect sill.wake(1, 0) fails Refusal.no_sleeper
+  expect sill.rest(0) fails Refusal.no_plant
+}
+
+test "a save can't have one plant in two places, or a sleeper with a charge" {
+  var sill = Garden(1)
+  sill.sow_wild()
+  sill.rest(0)
+  sill.rest(1)
+  text = json.encode(sill)
+  expect json.try_decode<Garden>(text) == sill
+
+  // Darwin and Audrey are asleep, Mabel is in a pot, and Nipper is in the tray.
+  for other in [2, 3, 4] {
+    expect json.try_decode<Garden>(text.replace(`"id":1,`, "\"id\":{other},")) is none
+  }
+
+  expect json.try_decode<Garden>(json.encode(Garden(1)).replace(`"id":1,`, `"id":2,`)) is none
+  expect json.try_decode<Garden>(text.replace(`"charge":0`, `"charge":1`)) is none
+}
