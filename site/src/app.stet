@@ -22,13 +22,21 @@ claim never uses Garden.new except [game.new_garden]
 claim never uses game.new_garden except [game.start_over, game.first_garden]
 
 // Garden's claims only bind its methods, so no plain function may do their work.
-claim never uses Plant.new except [Garden.new, Garden.pot_seedling]
+claim never uses Plant.new except [Garden.new, Garden.pot_seedling, Garden.rest_seedling]
 claim never uses Plant.flower except [Garden.cross]
 claim never uses Plant.tickle except [Garden.tickle]
 claim never uses Plant.sleep except [Garden.advance]
 claim never uses Plant.sleep_in_frame except [Garden.advance]
 claim never uses Plant.settle except [ColdFrame.exchange]
-claim never uses ColdFrame.exchange except [Garden.rest, Garden.wake]
+
+claim never uses ColdFrame.exchange except [
+  Garden.pot_seedling,
+  Garden.rest,
+  Garden.rest_seedling,
+  Garden.wake,
+  Garden.compost,
+]
+
 claim never uses Pot.advance except [Garden.advance]
 
 // Rain only reaches a plant by way of its pot, which has the umbrella.

@@ -175,7 +175,10 @@ pub fn sow_wild() -> Bool {
 }
 
 pub fn pot_seedling(seedling: Seedling, pot: PotNumber) {
-  @garden.pot_seedling(seedling.id, pot) catch refusal { return toasts.show(refusal.reason) }
+  @garden.pot_seedling(seedling.id, pot, :compost) catch refusal {
+    return toasts.show(refusal.reason)
+  }
+
   save()
   watch(pot, 1)
   toasts.show("{seedling.name} is on the sill.", kind: :success)

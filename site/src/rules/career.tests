@@ -24,7 +24,7 @@ fn breed(edit sill: Garden, season: Season) {
   }
 
   best = sill.tray.seedlings.max_by(it => trial.score(it.genes, season)) else return
-  sill.pot_seedling(best.id, ranked[3])
+  sill.pot_seedling(best.id, ranked[3], :compost)
 }
 
 fn play_day(edit sill: Garden) {

@@ -123,3 +123,59 @@ test "a save can't have one plant in two places, or a sleeper with a charge" {
   expect json.try_decode<Garden>(json.encode(Garden(1)).replace(`"id":1,`, `"id":2,`)) is none
   expect json.try_decode<Garden>(text.replace(`"charge":0`, `"charge":1`)) is none
 }
+
+test "a seedling that's put straight in outlasts a sowing, and dies on the 25th night" {
+  var sill = Garden(1)
+  sill.sow_wild()
+  sill.rest_seedling(5)
+  expect asleep(sill) == "Dido 25 444" and sill.tray.seedlings.size == 5
+  expect sill.rest_seedling(5) fails Refusal.no_seedling
+  for night in 1..=25 {
+    expect asleep(sill) == "Dido {26 - night} 444"
+    expect pass_day(edit sill).naps == [Nap { id: 5, name: "Dido", energy: 25 - night }]
+    sill.sow_wild()
+  }
+
+  expect sill.frame == ColdFrame() and pass_day(edit sill).naps.is_empty()
+}
+
+test "a full frame takes no more, though a sleeper can change places with a plant" {
+  var sill = Garden(1)
+  sill.set_lure(1, :honey)
+  _ = sill.toggle_umbrella(1)
+  sill.sow_wild()
+  for id in 4..10 { sill.rest_seedling(id) }
+  expect sill.rest(1) fails Refusal.frame_full
+  sill.wake(5, 1)
+  expect sill.frame.sleepers().size == 6 and figures(sill.frame.sleepers()[1]) == "Darwin 60 444"
+  expect (sill.pots[1].lure, sill.pots[1].has_umbrella) == (:honey, true)
+  sill.compost(2)
+  expect sill.frame.sleepers().map(it => it.seedling.id) == [4, 6, 7, 8, 9]
+  expect sill.compost(2) fails Refusal.no_sleeper
+  sill.rest(1)
+  expect sill.pots[1] == Pot {}
+
+  _ = pass_day(edit sill)
+  sill.sow_wild()
+  expect sill.rest_seedling(10) fails Refusal.frame_full
+  expect sill.pot_seedling(10, 0, :frame) fails Refusal.frame_full
+  expect sill.tray.seedlings.size == 6
+
+  // An empty pot has nobody to find room for.
+  sill.pot_seedling(10, 1, :frame)
+}
+
+test "a plant that's potted over goes where it's sent, and nothing moves once the window is open" {
+  var sill = Garden(1)
+  sill.sow_wild()
+  sill.pot_seedling(5, 2, :frame)
+  sill.pot_seedling(6, 1, :compost)
+  expect asleep(sill) == "Mabel 60 444" and figures(potted(sill, 2)) == "Dido 25 444"
+  sill.open_window()
+  expect sill.rest(0) fails Refusal.frame_shut
+  expect sill.rest_seedling(4) fails Refusal.frame_shut
+  expect sill.wake(3, 3) fails Refusal.frame_shut
+  expect sill.compost(3) fails Refusal.frame_shut
+  sill.run_until_night()
+  expect asleep(sill) == "Mabel 59 444"
+}

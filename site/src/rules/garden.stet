@@ -19,6 +19,9 @@ pub const seedling_energy = 25
 pub type PotNumber = Int where 0 <= it < 4
 pub type Clock = Int where 0 <= it <= day_length
 
+// Where a plant goes when a seedling is potted over it.
+pub type Fate = compost | frame
+
 // How a plant's day and night went. It has starved if `energy` isn't above zero.
 pub data Outcome is Json {
   id: Int,
@@ -94,13 +97,33 @@ pub type Garden {
   ] {
     every number in 0..4 { @pots[number].plant == old @pots[number].plant }
   }
-  claim every pub method except [advance, run_until_night, rest, wake] { @frame == old @frame }
+  claim every pub method except [
+    advance,
+    run_until_night,
+    pot_seedling,
+    rest,
+    rest_seedling,
+    wake,
+    compost,
+  ] { @frame == old @frame }
   // However those change a plant, it gets no snaps back and no energy for nothing. Skipping to
   // night takes many steps, and potting and waking bring another plant.
   claim every pub method except [run_until_night, pot_seedling, wake] {
     every number in 0..4 {
       laws.gets_nothing_free(old @pots[number], @pots[number], @day > old @day)
     }
+  }
+  // Nor does it gain by being moved, and a plant that wasn't there before has come from the tray.
+  claim every pub method except [run_until_night] {
+    every at in 0..10 {
+      if plant_at(@pots, @frame, at) is some(later) {
+        is_accounted_for(later, old self, @day > old @day)
+      }
+    }
+  }
+  // Only the night and the compost take a plant away, and their own claims say which.
+  claim every pub method except [advance, run_until_night, pot_seedling, compost] {
+    every at in 0..10 { is_kept(plant_at(old @pots, old @frame, at), self) }
   }
   // Only time ends a day, and only a sowing uses up the morning's.
   claim every pub method except [advance, run_until_night] {
@@ -110,7 +133,9 @@ pub type Garden {
     @has_sown_today == old @has_sown_today
   }
   // What the player has bred and won isn't lost along the way.
-  claim every pub method except [sow_wild, cross, pot_seedling] { @tray == old @tray }
+  claim every pub method except [sow_wild, cross, pot_seedling, rest_seedling] {
+    @tray == old @tray
+  }
   claim every pub method { keeps_records(old @records, @records) }
 
 pub Garden is Json
@@ -126,6 +151,28 @@ spec fn plant_at(pots: [Pot; 4], frame: ColdFrame, at: Int) -> Plant? {
   require 0 <= at < 10
 
   if at < 4 { pots[at].plant } else { frame.places[at - 4] }
+}
+
+spec fn is_accounted_for(later: Plant, before: Garden, is_overnight: Bool) -> Bool {
+  was_planted = any at in 0..10 {
+    plant_at(before.pots, before.frame, at) is some(earlier)
+      and laws.has_gained_nothing(earlier, later, is_overnight)
+  }
+
+  was_planted or (before.tray.seedlings.has(later.seedling) and is_fresh(later))
+}
+
+spec fn is_fresh(young: Plant) -> Bool {
+  young.exact_energy() == 25
+    and not young.is_drowsy
+    and every i in 0..3 { young.leaves[i].trap.snaps_left == 4 }
+}
+
+spec fn is_kept(owned: Plant?, after: Garden) -> Bool {
+  earlier = owned else return true
+  any at in 0..10 {
+    plant_at(after.pots, after.frame, at)?.seedling == earlier.seedling
+  }
 }
 
 spec fn has_left_the_tray(id: Int, seeds: Tray) -> Bool {
@@ -400,17 +447,29 @@ spec fn is_same_but_for_energy(before: Pot, after: Pot) -> Bool {
       == (earlier.seedling, earlier.leaves, earlier.today, earlier.is_drowsy)
 }
 
-// Whatever was in the pot goes on the compost.
-pub fn Garden.pot_seedling(edit self, id: Int, number: PotNumber) {
+// `fate` is for whatever was in the pot.
+pub fn Garden.pot_seedling(edit self, id: Int, number: PotNumber, fate: Fate) {
   claim every other in 0..4 {
     (succeeds and other == number) or @pots[other] == old @pots[other]
   }
 
-  claim succeeds == (old @clock is none and (old @tray.seedlings).any(it => it.id == id))
+  spec is_resting = fate == :frame and old @pots[number].plant is not none
+  claim succeeds
+    == (old @clock is none
+      and (old @tray.seedlings).any(it => it.id == id)
+      and (not is_resting or has_room(old @frame)))
+  claim if fails { identical(self, old self) }
   claim if succeeds {
     any seedling in old @tray.seedlings {
-      seedling.id == id and @pots[number].plant == Plant(seedling, seedling_energy)
+      seedling.id == id
+        and @pots[number] == Pot { ..old @pots[number], plant: Plant(seedling, seedling_energy) }
     }
+  }
+
+  claim if succeeds and is_resting {
+    has_taken_in(old @frame, @frame, old @pots[number].plant)
+  } else {
+    @frame == old @frame
   }
 
   // The others stay in the tray.
@@ -419,19 +478,19 @@ pub fn Garden.pot_seedling(edit self, id: Int, number: PotNumber) {
   }
 
   if @clock is not none { fail Refusal.window_open }
+  var place: cold_frame.Place? = none
+  if fate == :frame and @pots[number].plant is not none {
+    place = @frame.free_place() else fail Refusal.frame_full
+  }
+
   seedling = @tray.lift(id) else fail Refusal.no_seedling
-  @pots[number].plant = Plant(seedling, seedling_energy)
+  resident = replace(edit @pots[number].plant, Plant(seedling, seedling_energy))
+  if place is some(free) { _ = @frame.exchange(free, resident) }
 }
 
 // Why nothing can go into the frame or come out of it now, if that's so.
 pub fn Garden.frame_refusal(self) -> Refusal? {
   if @clock is not none { :frame_shut } else { none }
-}
-
-// Why one more plant can't go into it, if that's so.
-pub fn Garden.resting_refusal(self) -> Refusal? {
-  if @frame_refusal() is some(refusal) { return refusal }
-  if @frame.free_place() is none { :frame_full } else { none }
 }
 
 pub fn Garden.rest(edit self, number: PotNumber) {
@@ -451,6 +510,28 @@ pub fn Garden.rest(edit self, number: PotNumber) {
   @pots[number] = Pot {}
 }
 
+pub fn Garden.rest_seedling(edit self, id: Int) {
+  claim succeeds
+    == (old @clock is none
+      and has_room(old @frame)
+      and (old @tray.seedlings).any(it => it.id == id))
+  claim if fails { identical(self, old self) }
+  claim if succeeds {
+    any seedling in old @tray.seedlings {
+      seedling.id == id and has_taken_in(old @frame, @frame, Plant(seedling, seedling_energy))
+    }
+  }
+
+  claim every waiting in old @tray.seedlings {
+    (succeeds and waiting.id == id) or @tray.seedlings.has(waiting)
+  }
+
+  if @frame_refusal() is some(refusal) { fail refusal }
+  place = @frame.free_place() else fail Refusal.frame_full
+  seedling = @tray.lift(id) else fail Refusal.no_seedling
+  _ = @frame.exchange(place, Plant(seedling, seedling_energy))
+}
+
 // Whatever was in the pot takes the sleeper's place.
 pub fn Garden.wake(edit self, id: Int, number: PotNumber) {
   claim succeeds == (old @clock is none and is_asleep(id, old @frame))
@@ -468,6 +549,20 @@ pub fn Garden.wake(edit self, id: Int, number: PotNumber) {
   place = @frame.place_of(id) else fail Refusal.no_sleeper
   resident = @pots[number].plant.take()
   @pots[number].plant = @frame.exchange(place, resident)
+}
+
+pub fn Garden.compost(edit self, id: Int) {
+  claim succeeds == (old @clock is none and is_asleep(id, old @frame))
+  claim if fails { identical(self, old self) }
+  claim if succeeds {
+    any place in 0..6 {
+      old @frame.places[place]?.seedling.id == id and is_refilled(old @frame, @frame, place, none)
+    }
+  }
+
+  if @frame_refusal() is some(refusal) { fail refusal }
+  place = @frame.place_of(id) else fail Refusal.no_sleeper
+  _ = @frame.exchange(place, none)
 }
 
 spec fn has_room(frame: ColdFrame) -> Bool {

@@ -125,11 +125,11 @@ test "a cross needs two plants that can both flower" {
 test "a seedling is potted once, and only in the morning" {
   var garden = Garden(1)
   garden.sow_wild()
-  garden.pot_seedling(5, 3)
+  garden.pot_seedling(5, 3, :compost)
   expect garden.pots[3].plant?.seedling.name == "Dido"
-  expect garden.pot_seedling(5, 0) fails Refusal.no_seedling
+  expect garden.pot_seedling(5, 0, :compost) fails Refusal.no_seedling
   garden.open_window()
-  expect garden.pot_seedling(6, 0) fails Refusal.window_open
+  expect garden.pot_seedling(6, 0, :compost) fails Refusal.window_open
 }
 
 test "a save can't have one plant both on the sill and in the tray" {

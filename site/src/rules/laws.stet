@@ -248,9 +248,13 @@ pub spec fn frame_has_slept(before: ColdFrame, after: ColdFrame) -> Bool {
 // What must never happen, however the rules above are worded.
 pub spec fn gets_nothing_free(before: Pot, after: Pot, is_overnight: Bool) -> Bool {
   later = after.plant else return true
-  earlier = before.plant else return false
+  before.plant is some(earlier) and has_gained_nothing(earlier, later, is_overnight)
+}
+
+pub spec fn has_gained_nothing(earlier: Plant, later: Plant, is_overnight: Bool) -> Bool {
   has_prey = earlier.leaves.any(it => it.trap.phase == :digesting and has_visitor(it, :caught))
   later.seedling == earlier.seedling
+    and (later.is_drowsy or not earlier.is_drowsy or is_overnight)
     and (later.exact_energy() <= earlier.exact_energy() or has_prey)
     and every i in 0..3 {
       had = earlier.leaves[i].trap.snaps_left
