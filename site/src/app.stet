@@ -21,6 +21,9 @@ claim before game.start_over() { dialog.confirm returned true }
 claim never uses Garden.new except [game.new_garden]
 claim never uses game.new_garden except [game.start_over, game.first_garden]
 
+// Nor may it compost a sleeper unasked.
+claim before Garden.compost(_) { dialog.confirm returned true }
+
 // Garden's claims only bind its methods, so no plain function may do their work.
 claim never uses Plant.new except [Garden.new, Garden.pot_seedling, Garden.rest_seedling]
 claim never uses Plant.flower except [Garden.cross]

@@ -1,8 +1,9 @@
 // The game in play, and the clock that drives it.
 import json { Json }
 import storage
+import widgets/dialog
 import widgets/toasts
-import ./rules/garden { Garden, PotNumber }
+import ./rules/garden { Garden, PotNumber, Refusal }
 import ./rules/hairs { Hair }
 import ./rules/plant { LeafNumber, Seedling }
 import ./rules/pot { Lure }
@@ -182,4 +183,41 @@ pub fn pot_seedling(seedling: Seedling, pot: PotNumber) {
   save()
   watch(pot, 1)
   toasts.show("{seedling.name} is on the sill.", kind: :success)
+}
+
+pub fn rest(resident: Seedling) {
+  pot = @garden.pot_of(resident.id) else return toasts.show(Refusal.no_plant.reason)
+  @garden.rest(pot) catch refusal { return toasts.show(refusal.reason) }
+  save()
+  toasts.show("{resident.name} is asleep in the cold frame.", kind: :success)
+}
+
+pub fn rest_seedling(seedling: Seedling) {
+  @garden.rest_seedling(seedling.id) catch refusal { return toasts.show(refusal.reason) }
+  save()
+  toasts.show("{seedling.name} is asleep in the cold frame.", kind: :success)
+}
+
+pub fn wake(sleeper: Seedling, pot: PotNumber) {
+  @garden.wake(sleeper.id, pot) catch refusal { return toasts.show(refusal.reason) }
+  save()
+  watch(pot, 1)
+}
+
+// Returns false, and says why, if the frame is shut. That spares the player a pointless question.
+pub fn try_frame() -> Bool {
+  refusal = @garden.frame_refusal() else return true
+  toasts.show(refusal.reason)
+  false
+}
+
+pub action ask_to_compost(sleeper: Seedling) {
+  skip if running
+
+  if not try_frame() { return }
+  (question, detail) = ("Compost {sleeper.name}?", "It will be gone for good.")
+  if await dialog.confirm(question, detail: detail, accept: "Compost", is_destructive: true) {
+    @garden.compost(sleeper.id) catch refusal { return toasts.show(refusal.reason) }
+    save()
+  }
 }

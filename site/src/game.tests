@@ -320,4 +320,5 @@ test "a game that was saved before the cold frame opens as it was" {
   expect tab.texts(css("[data-season=spring] .who"))[1] == "Posy, with 54"
   tab.click("Nursery")
   expect tab.texts(css(".tray h3")).sorted() == ["Basil", "Dido", "Gulliver", "Nipper", "Vesta"]
+  expect tab.has_text(css(".frame-status"), "0 of 6 asleep.") and tab.count(css(".drowsy")) == 0
 }

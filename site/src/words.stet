@@ -5,6 +5,8 @@ import ./rules/seasons { Day, Season }
 import ./rules/ticks
 import ./rules/trap
 
+pub const drowsy = "Drowsy: can't flower today"
+
 pub fn seconds(count: Int) -> Text { "{ticks.to_seconds(count).to_fixed(2)} s" }
 
 pub fn microcoulombs(charge: Int) -> Text {

@@ -1,9 +1,10 @@
-.nursery, .tray { display: grid; gap: 0.6rem }
-.tray { margin-top: 0.4rem; outline: none }
+.nursery, .tray, .cold-frame { display: grid; gap: 0.6rem }
+.tray, .cold-frame { margin-top: 0.4rem; outline: none }
 header { display: flex; flex-wrap: wrap; align-items: center; justify-content: space-between; gap: 0.25rem 1rem }
 h2 { font-size: 1.3rem }
 .season-picker { display: flex; align-items: center; gap: 0.6rem; color: var(--muted-foreground) }
 .bench { display: grid; grid-template-columns: repeat(var(--across, 6), minmax(0, 1fr)); gap: 0.6rem }
+.moves .pick { flex-basis: 100% }
 .pick[aria-pressed="true"] { background: var(--primary); color: var(--primary-foreground) }
 
 .sowing { grid-column: -3 / -1; display: flex; flex-direction: column; gap: 0.5rem; padding: 0.9rem 1.1rem; border-radius: var(--radius); background: light-dark(#efe9d0, #232b20) }
@@ -12,12 +13,14 @@ h2 { font-size: 1.3rem }
 .sowing button:not(.primary) { background: var(--card) }
 .bare { padding: 3.5rem 1rem; border: 1px dashed var(--muted-foreground); border-radius: var(--radius); text-align: center; color: var(--muted-foreground) }
 
-.pot-picker { width: min(36rem, 100vw - 1.5rem); max-width: none }
-.choices { margin-top: 0.9rem; display: grid; grid-template-columns: repeat(auto-fit, minmax(7rem, 1fr)); gap: 0.5rem }
-.choices button { display: grid; justify-items: center; align-content: start; gap: 0.3rem; padding: 0.6rem 0.3rem; border: 1px solid var(--border); border-radius: var(--radius); font-size: 0.85rem; text-align: center }
-.choices button:hover { border-color: var(--primary-text) }
-.choices button > :global(svg), .free { width: 5rem; height: 5rem }
-.free { display: grid; place-items: center; border: 2px dashed var(--primary-text); border-radius: 50%; color: var(--primary-text) }
+.moves { display: flex; flex-wrap: wrap; gap: 0.3rem }
+.moves button { flex: 1 1 auto; padding-inline: 0.4rem }
+/* These can still be pressed, and then say why the move is refused. */
+.refused { opacity: 0.5 }
+.condition { display: flex; justify-content: space-between; margin-bottom: 0.4rem; padding-top: 0.35rem; border-top: 1px solid var(--border); line-height: 1.25 }
+.condition dt { font-size: 0.72rem; color: var(--muted-foreground) }
+.condition dd { font-size: 0.88rem; font-weight: 600; font-variant-numeric: tabular-nums }
+.condition .low { color: var(--cost) }
 
 @media (max-width: 78rem) { .bench { --across: 4 } }
 @media (max-width: 50rem) { .bench { --across: 3 } .sowing { grid-column: 1 / -1 } }

@@ -1,12 +1,12 @@
-// Where plants are compared and crossed, and seedlings are chosen.
+// Where plants are compared and crossed, seedlings are chosen, and the cold frame stands.
 import icons { Icon }
-import widgets/dialog
-import ../art/traps
 import ../game
+import ../rules/cold_frame
 import ../rules/garden { PotNumber, Refusal, seedling_energy }
 import ../rules/plant { Plant, Seedling, energy_to_flower, flower_cost }
 import ../rules/seasons { Season }
 import ../rules/trial
+import ./pot_picker { PotPicker }
 import ./specimen { SpecimenCard }
 
 pub view Nursery() {
@@ -36,13 +36,22 @@ pub view Nursery() {
     <div class="bench">
       for parent in @plants key parent.seedling.id {
         is_picked = @parents.any(it => it.id == parent.seedling.id)
-        <SpecimenCard seedling={parent.seedling} season={@season} is_picked={is_picked}>
-          <PickButton parent={parent} is_picked={is_picked} on.pick={toggle(parent.seedling.id)}/>
+        <SpecimenCard
+          seedling={parent.seedling}
+          season={@season}
+          is_picked={is_picked}
+          is_drowsy={parent.is_drowsy}
+        >
+          <div class="moves">
+            <PickButton parent={parent} is_picked={is_picked} on.pick={toggle(parent.seedling.id)}/>
+            <RestButton name={parent.seedling.name} on.rest={game.rest(parent.seedling)}/>
+          </div>
         </SpecimenCard>
       }
       <Sowing parents={@parents} season={@season} on.sown={@picked = []}/>
     </div>
     <SeedTray season={@season}/>
+    <Frame season={@season}/>
   </div>
 }
 
@@ -65,7 +74,15 @@ view PickButton(parent: Plant, is_picked: Bool, on.pick) {
     disabled={not parent.can_flower() or game.garden.sowing_refusal() is not none}
     on.click={on.pick()}
   >
-    if not parent.can_flower() { "Too weak" } else if is_picked { "Picked" } else { "Pick" }
+    if parent.is_drowsy {
+      "Drowsy"
+    } else if not parent.can_flower() {
+      "Too weak"
+    } else if is_picked {
+      "Picked"
+    } else {
+      "Pick"
+    }
     " · {parent.energy()} energy"
   </button>
 }
@@ -129,49 +146,128 @@ view SeedTray(season: Season) {
     <div class="bench">
       for seedling in @best_first {
         <SpecimenCard seedling={seedling} season={season}>
-          <button
-            class="small"
-            disabled={game.garden.clock is not none}
-            on.click={@keeping = seedling}
-          >
-            <Icon name={icons.sprout}/>
-            "Keep {seedling.name}"
-          </button>
+          <div class="moves">
+            <button
+              class="small"
+              disabled={game.garden.clock is not none}
+              on.click={@keeping = seedling}
+            >
+              <Icon name={icons.sprout}/>
+              "Keep {seedling.name}"
+            </button>
+            <RestButton name={seedling.name} on.rest={game.rest_seedling(seedling)}/>
+          </div>
         </SpecimenCard>
       }
     </div>
     if @keeping is some(seedling) {
-      <PotPicker seedling={seedling} on.close={@keeping = none}/>
+      <Keeping seedling={seedling} on.close={@keeping = none}/>
     }
   </section>
 }
 
-view PotPicker(seedling: Seedling, on.close) {
+view Keeping(seedling: Seedling, on.close) {
   fn choose(number: PotNumber) {
     game.pot_seedling(seedling, number)
     on.close()
   }
 
-  <dialog.Dialog class="pot-picker" aria-label="Choose a pot" on.close={on.close()}>
-    <h2>"Which pot for {seedling.name}?"</h2>
-    <p class="muted">
-      "It starts with {seedling_energy} energy. A plant that it replaces is gone for good."
-    </p>
-    <div class="choices">
-      for number in 0..4 {
-        if game.garden.pots[number].plant is some(resident) {
-          <button class="plain" on.click={choose(number)}>
-            <traps.Portrait genes={resident.seedling.genes}/>
-            "Replace {resident.seedling.name}"
-          </button>
-        } else {
-          <button class="plain" on.click={choose(number)}>
-            <span class="free"><Icon name={icons.plus}/></span>
-            "Use empty pot {number + 1}"
-          </button>
+  <PotPicker
+    name={seedling.name}
+    hint="It starts with {seedling_energy} energy. A plant that it replaces is gone for good."
+    verb="Replace"
+    on.choose={choose(value)}
+    on.close={on.close()}
+  />
+}
+
+view RestButton(name: Str, on.rest) {
+  <button
+    class="small"
+    class.refused={
+      game.garden.frame_refusal() is not none or game.garden.frame.free_place() is none
+    }
+    aria-label="Rest {name}"
+    data-tip="Put it to sleep in the cold frame"
+    on.click={on.rest()}
+  >
+    <Icon name={icons.snowflake}/>
+    "Rest"
+  </button>
+}
+
+view Frame(season: Season) {
+  var waking: Seedling? = none
+
+  live sleepers = game.garden.frame.sleepers()
+
+  <section class="cold-frame" aria-label="The cold frame">
+    <header>
+      <h2>"The cold frame"</h2>
+      <p class="muted frame-status">
+        "{@sleepers.size} of {cold_frame.capacity} asleep. "
+        {
+          game.garden.frame_refusal()?.reason
+            else "Each night takes {plant.frame_upkeep} energy from each."
         }
+      </p>
+    </header>
+    if @sleepers.is_empty() {
+      <p class="bare">"Rest a plant or a seedling here, to keep it for another season."</p>
+    }
+    <div class="bench">
+      for sleeper in @sleepers key sleeper.seedling.id {
+        <SleeperCard sleeper={sleeper} season={season} on.wake={@waking = sleeper.seedling}/>
       }
     </div>
-    <footer><button autofocus on.click={on.close()}>"Cancel"</button></footer>
-  </dialog.Dialog>
+    if @waking is some(sleeper) {
+      <PotPicker
+        name={sleeper.name}
+        hint="A plant that's there takes its place in the frame. The lure and umbrella stay with the pot."
+        verb="Swap with"
+        on.choose={
+          game.wake(sleeper, value)
+          @waking = none
+        }
+        on.close={@waking = none}
+      />
+    }
+  </section>
+}
+
+view SleeperCard(sleeper: Plant, season: Season, on.wake) {
+  live name = sleeper.seedling.name
+  live is_shut = game.garden.frame_refusal() is not none
+
+  <SpecimenCard seedling={sleeper.seedling} season={season} is_drowsy={sleeper.is_drowsy}>
+    <dl class="condition">
+      <div>
+        <dt>"Energy"</dt>
+        <dd class.low={sleeper.energy() <= cold_frame.low_energy}>"{sleeper.energy()}"</dd>
+      </div>
+      <div>
+        <dt>"Snaps left"</dt>
+        <dd>{sleeper.leaves.map(it => "{it.trap.snaps_left}").join(" · ")}</dd>
+      </div>
+    </dl>
+    <div class="moves">
+      <button
+        class="small"
+        class.refused={@is_shut}
+        aria-label="Wake {@name}"
+        on.click={if game.try_frame() { on.wake() }}
+      >
+        <Icon name={icons.sun}/>
+        "Wake"
+      </button>
+      <button
+        class="small"
+        class.refused={@is_shut}
+        aria-label="Compost {@name}"
+        on.click={game.ask_to_compost(sleeper.seedling)}
+      >
+        "Compost"
+      </button>
+    </div>
+  </SpecimenCard>
 }

@@ -6,6 +6,7 @@ header { display: flex; flex-wrap: wrap; align-items: baseline; justify-content:
 .reserve { height: 0.4rem; border-radius: 1rem; background: var(--muted); overflow: hidden }
 .reserve div { height: 100%; border-radius: 1rem; background: #79b544; transition: width 0.4s }
 .today, .luring { font-size: 0.8rem; color: var(--muted-foreground) }
+.drowsy { font-size: 0.8rem; color: var(--rain) }
 .starving { color: var(--cost); font-weight: 600 }
 
 .lures { display: grid; grid-template-columns: repeat(4, 1fr); gap: 0.25rem; margin-top: auto }
@@ -23,7 +24,7 @@ header { display: flex; flex-wrap: wrap; align-items: baseline; justify-content:
   header { display: grid; justify-content: stretch; justify-items: center }
   .name { font-size: 0.9rem; overflow-wrap: anywhere; text-align: center }
   .energy, .vacant { font-size: 0.75rem }
-  .today, .luring { min-height: 2.4em; font-size: 0.7rem; line-height: 1.2 }
+  .today, .luring, .drowsy { min-height: 2.4em; font-size: 0.7rem; line-height: 1.2 }
   .lures { grid-template-columns: repeat(2, minmax(0, 1fr)); gap: 0.15rem }
   .umbrella { min-height: 2.4rem; padding-inline: 0; font-size: 0.75rem }
   .umbrella :global(svg) { display: none }

@@ -5,6 +5,7 @@ import ../game
 import ../rules/garden { PotNumber }
 import ../rules/plant { Plant, max_reserve, upkeep }
 import ../rules/pot { Lure, Pot }
+import ../words
 
 pub view PotCard(number: PotNumber, pot: Pot) {
   <article class="pot-card" class.watched={game.watched_pot == number} data-card={number}>
@@ -48,6 +49,7 @@ view Health(plant: Plant, on.pick) {
       "{plant.today.meals.with_noun("meal", "meals")} from {plant.today.snaps.with_noun("snap", "snaps")}"
     }
   </p>
+  if plant.is_drowsy { <p class="drowsy">{words.drowsy}</p> }
 }
 
 // Pressing the lure that's already out puts it away.

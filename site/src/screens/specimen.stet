@@ -17,6 +17,7 @@ pub view SpecimenCard(
   seedling: Seedling,
   season: Season,
   is_picked: Bool = false,
+  is_drowsy: Bool = false,
   children: view(),
 ) {
   live genes = seedling.genes
@@ -35,6 +36,7 @@ pub view SpecimenCard(
       <div><dt>"Snap cost"</dt><dd>"{@genes.snap_cost()}"</dd></div>
     </dl>
     <Prospects genes={@genes} season={season}/>
+    if is_drowsy { <p class="drowsy">{words.drowsy}</p> }
     <footer>children()</footer>
   </article>
 }
