@@ -3,7 +3,7 @@ import json { Json }
 import storage
 import widgets/dialog
 import widgets/toasts
-import ./rules/garden { Garden, PotNumber, Refusal }
+import ./rules/garden { Fate, Garden, PotNumber, Refusal }
 import ./rules/hairs { Hair }
 import ./rules/plant { LeafNumber, Seedling }
 import ./rules/pot { Lure }
@@ -175,8 +175,8 @@ pub fn sow_wild() -> Bool {
   true
 }
 
-pub fn pot_seedling(seedling: Seedling, pot: PotNumber) {
-  @garden.pot_seedling(seedling.id, pot, :compost) catch refusal {
+pub fn pot_seedling(seedling: Seedling, pot: PotNumber, fate: Fate) {
+  @garden.pot_seedling(seedling.id, pot, fate) catch refusal {
     return toasts.show(refusal.reason)
   }
 

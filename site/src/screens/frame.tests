@@ -134,3 +134,50 @@ test "a reload keeps the frame, and a new sill has an empty one" {
   click_all(tab, ["Field guide", "Start a new sill", "Start over", "Nursery"])
   expect tab.has_text(css(".frame-status"), "0 of 6 asleep.") and sleepers(tab).is_empty()
 }
+
+test "a plant that's potted over can go to the frame, which is shut while the window is open" {
+  set_time_limit(2m)
+  tab = open_tab("/")
+  tab.set_frame_rate(4)
+  click_all(tab, ["Nursery", "Sow wild seed instead", "Keep Dido", "Replace Darwin", "Cancel"])
+  click_all(tab, ["Keep Dido", "Replace Audrey", "Replace Mabel"])
+  expect tab.is_visible("Where does Mabel go?")
+  tab.click("To the cold frame")
+  expect sleepers(tab) == ["Mabel"] and condition(tab)[0] == "60"
+  tab.click("Sill")
+  expect tab.texts(css(".name")) == ["Audrey", "Darwin", "Dido"]
+  expect tab.texts(css(".energy"))[2] == "25 energy"
+
+  click_all(tab, ["Open the window", "Nursery"])
+  saved = tab.stored(:local, "flytrap-garden")
+  for label in ["Rest Audrey", "Wake Mabel", "Compost Mabel", "Rest Basil"] {
+    wait(6s)
+    expect tab.count(css(".toast")) == 0
+    tab.click(label)
+    expect tab.has_text(css(".toast"), "The cold frame stays shut until the morning.")
+    expect tab.count(css("dialog[open]")) == 0 and tab.stored(:local, "flytrap-garden") == saved
+  }
+
+  tab.click("Sill")
+  wait(3s)
+  tab.reload()
+  tab.click("Nursery")
+  expect sleepers(tab) == ["Mabel"] and condition(tab)[0] == "60"
+  click_all(tab, ["Sill", "Skip to night", "Go to the nursery"])
+  expect condition(tab)[0] == "59"
+}
+
+test "a full frame leaves only the compost for a plant that's potted over" {
+  set_time_limit(2m)
+  tab = open_tab("/")
+  click_all(tab, ["Nursery", "Sow wild seed instead"])
+  for name in ["Nipper", "Basil", "Vesta", "Gulliver", "Posy", "Audrey"] {
+    tab.click("Rest {name}")
+  }
+
+  click_all(tab, ["Keep Dido", "Replace Mabel"])
+  expect tab.is_disabled("To the cold frame")
+    and tab.has_text(css(".fate"), "The cold frame is full.")
+  tab.click("To the compost")
+  expect tab.count(css("[data-plant='3']")) == 0 and sleepers(tab).size == 6
+}

@@ -17,6 +17,8 @@ h2 { font-size: 1.3rem }
 .moves button { flex: 1 1 auto; padding-inline: 0.4rem }
 /* These can still be pressed, and then say why the move is refused. */
 .refused { opacity: 0.5 }
+.fate { display: grid; gap: 0.4rem; margin-top: 0.9rem; outline: none }
+.fate h3 { font-size: 1.1rem }
 .condition { display: flex; justify-content: space-between; margin-bottom: 0.4rem; padding-top: 0.35rem; border-top: 1px solid var(--border); line-height: 1.25 }
 .condition dt { font-size: 0.72rem; color: var(--muted-foreground) }
 .condition dd { font-size: 0.88rem; font-weight: 600; font-variant-numeric: tabular-nums }

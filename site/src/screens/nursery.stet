@@ -2,7 +2,7 @@
 import icons { Icon }
 import ../game
 import ../rules/cold_frame
-import ../rules/garden { PotNumber, Refusal, seedling_energy }
+import ../rules/garden { Fate, PotNumber, Refusal, seedling_energy }
 import ../rules/plant { Plant, Seedling, energy_to_flower, flower_cost }
 import ../rules/seasons { Season }
 import ../rules/trial
@@ -167,18 +167,53 @@ view SeedTray(season: Season) {
 }
 
 view Keeping(seedling: Seedling, on.close) {
-  fn choose(number: PotNumber) {
-    game.pot_seedling(seedling, number)
+  // This is an id and not a pot, so that the answer is never applied to another plant.
+  var replacing: Int? = none
+
+  fn pot(number: PotNumber, fate: Fate) {
+    game.pot_seedling(seedling, number, fate)
     on.close()
+  }
+
+  fn choose(number: PotNumber) {
+    resident = game.garden.pots[number].plant else return pot(number, :frame)
+    @replacing = resident.seedling.id
+    Window.scroll_into_view("fate")
+    Window.focus("fate")
   }
 
   <PotPicker
     name={seedling.name}
-    hint="It starts with {seedling_energy} energy. A plant that it replaces is gone for good."
+    hint="It starts with {seedling_energy} energy. You choose where a plant that it replaces goes."
     verb="Replace"
     on.choose={choose(value)}
     on.close={on.close()}
-  />
+  >
+    if @replacing is some(id)
+        and game.garden.pot_of(id) is some(number)
+        and game.garden.pots[number].plant is some(resident) {
+      <FateChoice name={resident.seedling.name} on.choose={pot(number, value)}/>
+    }
+  </PotPicker>
+}
+
+view FateChoice(name: Str, on.choose: Fate) {
+  live is_full = game.garden.frame.free_place() is none
+
+  <section class="fate" id="fate" tabindex="-1" aria-label="Where does {name} go?">
+    <h3>"Where does {name} go?"</h3>
+    <p class="muted">
+      if @is_full { "{Refusal.frame_full.reason} " }
+      "A plant on the compost is gone for good."
+    </p>
+    <div class="moves">
+      <button disabled={@is_full} on.click={on.choose(:frame)}>
+        <Icon name={icons.snowflake}/>
+        "To the cold frame"
+      </button>
+      <button class="danger" on.click={on.choose(:compost)}>"To the compost"</button>
+    </div>
+  </section>
 }
 
 view RestButton(name: Str, on.rest) {

@@ -69,6 +69,8 @@ test "a seedling that's kept leaves the tray for the sill" {
   tab.click("Use empty pot 4")
   tab.click("Keep Basil")
   tab.click("Replace Darwin")
+  tab.click("To the compost")
+  expect tab.count(css(".cold-frame [data-plant]")) == 0
   expect tab.count(css(".tray .specimen[data-plant]")) == 4
   expect tab.texts(css(".pick"))[3] == "Too weak · 25 energy"
   tab.click("Sill")
