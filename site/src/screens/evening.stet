@@ -3,6 +3,7 @@ import fields
 import extra/data_table
 import widgets/dialog
 import ../game
+import ../rules/cold_frame
 import ../rules/garden { Evening, Outcome }
 import ../rules/plant
 import ./shows
@@ -85,9 +86,20 @@ pub view EveningReport(evening: Evening, on.breed) {
           <li>"{outcome.name} grew {outcome.new_leaves.with_noun("new leaf", "new leaves")}."</li>
         }
       }
+      if not evening.naps.is_empty() {
+        <li>"{evening.naps.size.with_noun("plant", "plants")} slept in the cold frame."</li>
+      }
+      for nap in evening.naps key nap.id {
+        if nap.energy <= 0 {
+          <li class="loss">"{nap.name} ran out of energy in the frame, and has died."</li>
+        } else if nap.energy <= cold_frame.low_energy {
+          <li class="loss">"{nap.name} has only {nap.energy} energy left in the frame."</li>
+        }
+      }
     </ul>
     <p class="small-print">
       "The night takes {plant.upkeep} energy, {plant.leaf_cost} more for each new leaf, and anything left over {plant.max_reserve}."
+      if not evening.naps.is_empty() { " From a sleeper it takes {plant.frame_upkeep}." }
     </p>
     <footer>
       <button

@@ -51,3 +51,37 @@ test "every column is in sight on a phone" {
   (last, text) = (tab.bounding_box(css("th:last-child")), tab.bounding_box(css(".small-print")))
   expect last.x + last.width <= text.x + text.width + 1.0
 }
+
+fn pass_day(edit sill: Garden) {
+  sill.open_window()
+  sill.run_until_night()
+}
+
+test "the report counts the sleepers, and names one from 3 energy down until it dies" {
+  set_time_limit(2m)
+  (night, news) = each(
+    (21, ["2 plants slept in the cold frame."]),
+    (22, ["2 plants slept in the cold frame.", "Dido has only 3 energy left in the frame."]),
+    (
+      25,
+      ["2 plants slept in the cold frame.", "Dido ran out of energy in the frame, and has died."],
+    ),
+    (26, ["1 plant slept in the cold frame."]),
+  )
+  var sill = Garden(1)
+  sill.sow_wild()
+  sill.rest_seedling(5)
+  for number in 0..3 { sill.rest(number) }
+  for id in [2, 3] { sill.compost(id) }
+  for _ in 1..night { pass_day(edit sill) }
+  sill.dismiss_evening()
+
+  tab = open_blank_tab()
+  tab.store(:local, "flytrap-garden", `{"garden":` + json.encode(sill) + "}")
+  tab.visit("/")
+  tab.click("Open the window")
+  tab.click("Skip to night")
+  expect tab.texts(css(".night-news li")).join("|") == news.join("|")
+  tab.click("Go to the nursery")
+  expect tab.texts(css(".cold-frame h3")).has("Dido") == (night < 25)
+}
