@@ -1,10 +1,21 @@
 // The one line of advice that's shown above the sill.
 import ./rules/garden { Garden }
 import ./rules/pot { Lure }
+import ./rules/shows { Verdict }
 import ./words
 
-pub fn for_now(sill: Garden) -> Text {
+// `left_out` is a sleeper that there's still time to wake for tonight's show, where it would beat
+// the sill. It's slow to find, so the caller keeps it.
+pub fn for_now(sill: Garden, left_out: Verdict?) -> Text {
+  if left_out is some(best) {
+    return "{best.entrant.name} would score {best.score} at tonight's show, but is asleep in the cold frame. Wake it in the nursery."
+  }
+
   plants = sill.pots.filter_map(it => it.plant)
+  if plants.is_empty() and not sill.frame.sleepers().is_empty() {
+    return "The sill is bare, but the cold frame isn't. Wake a sleeper in the nursery, any morning."
+  }
+
   season = sill.season()
   if sill.clock is some(clock) {
     if sill.spell is some(spell) and clock < spell.until {

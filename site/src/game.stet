@@ -176,9 +176,7 @@ pub fn sow_wild() -> Bool {
 }
 
 pub fn pot_seedling(seedling: Seedling, pot: PotNumber, fate: Fate) {
-  @garden.pot_seedling(seedling.id, pot, fate) catch refusal {
-    return toasts.show(refusal.reason)
-  }
+  @garden.pot_seedling(seedling.id, pot, fate) catch refusal { return toasts.show(refusal.reason) }
 
   save()
   watch(pot, 1)

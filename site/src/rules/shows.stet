@@ -37,3 +37,9 @@ pub fn judge(season: Season, plants: [Seedling]) -> Verdict? {
     .map(entrant => Verdict { season, entrant, score: trial.score(entrant.genes, season) })
     .max_by(it => it.score)
 }
+
+// The best of the sleepers, if it would outscore every plant on the sill.
+pub fn best_left_out(season: Season, asleep: [Seedling], awake: [Seedling]) -> Verdict? {
+  best = try judge(season, asleep)
+  if judge(season, awake) is some(entry) and entry.score >= best.score { none } else { best }
+}

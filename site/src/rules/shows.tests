@@ -1,3 +1,4 @@
+import ./garden { Garden }
 import ./genes { Genes }
 
 test "a medal needs its full pass mark" {
@@ -21,4 +22,16 @@ test "each show enters the plant that suits its own season" {
   expect judge(:summer, plants)?.entrant.name == "Quick"
   expect judge(:autumn, plants)?.entrant.name == "Deep"
   expect judge(:spring, []) is none
+}
+
+// In spring Audrey scores 41, and Darwin and Mabel both score -1.
+test "a sleeper is only missed if it would outscore every plant on the sill" {
+  [audrey, darwin, mabel] =
+    Garden(1).pots.filter_map(it => it.plant?.seedling) else panic("there are three founders")
+  expect best_left_out(:spring, [darwin, audrey], [mabel])?.entrant == audrey
+  expect best_left_out(:spring, [darwin], [])?.entrant == darwin
+  expect best_left_out(:spring, [darwin], [mabel]) is none
+  expect best_left_out(:spring, [darwin], [audrey]) is none
+  expect best_left_out(:summer, [audrey], [mabel, darwin]) is none
+  expect best_left_out(:spring, [], []) is none
 }

@@ -1,5 +1,9 @@
 // The cold frame, as a player uses it.
-import test_tabs { BrowserTab, css, open_tab, wait }
+import json
+import test_tabs { BrowserTab, css, open_blank_tab, open_tab, wait }
+import ../rules/garden { Garden, PotNumber }
+import ../rules/genes { Genes }
+import ../rules/trial
 
 with test_tabs
 
@@ -180,4 +184,56 @@ test "a full frame leaves only the compost for a plant that's potted over" {
     and tab.has_text(css(".fate"), "The cold frame is full.")
   tab.click("To the compost")
   expect tab.count(css("[data-plant='3']")) == 0 and sleepers(tab).size == 6
+}
+
+fn advice(tab: BrowserTab) -> Text { tab.texts(css(".advice")).join("") }
+
+const wake_audrey = "Audrey would score 41 at tonight's show, but is asleep in the cold frame. Wake it in the nursery."
+
+// A sill on the morning of that day, on which these pots were emptied on the first.
+fn open_on(day: Int, rested: [PotNumber]) -> BrowserTab {
+  var sill = Garden(1)
+  for number in rested { sill.rest(number) }
+  while sill.day < day {
+    sill.open_window()
+    sill.run_until_night()
+  }
+
+  sill.dismiss_evening()
+  tab = open_blank_tab()
+  tab.store(:local, "flytrap-garden", `{"garden":` + json.encode(sill) + "}")
+  tab.visit("/")
+  tab
+}
+
+test "the advice names a sleeper that would win the show, which is only entered if it's woken" {
+  set_time_limit(2m)
+  is_woken = each(false, true)
+  tab = open_on(4, [0])
+  expect tab.texts(css(".name")) == ["Darwin", "Mabel"] and advice(tab) == wake_audrey
+  tab.click("Nursery")
+  expect condition(tab)[0] == "57"
+  if is_woken { click_all(tab, ["Wake Audrey", "Use empty pot 4"]) }
+  tab.click("Sill")
+  expect (advice(tab) == wake_audrey) == not is_woken
+  tab.click("Open the window")
+  expect not advice(tab).contains("Audrey")
+  tab.click("Skip to night")
+  expect tab.texts(css(".result p")).any(it => it.starts_with("Audrey scored 41.")) == is_woken
+  tab.click("Go to the nursery")
+  expect condition(tab).join(" ") == (if is_woken { "" } else { "56 4 · 4 · 4" })
+}
+
+test "the advice points to the frame when the sill is bare, and to its best on a show's morning" {
+  set_time_limit(2m)
+  day = each(3, 4, 12)
+  expect advice(open_on(day, [1, 0, 2])) == match day {
+    3 => "The sill is bare, but the cold frame isn't. Wake a sleeper in the nursery, any morning."
+    4 => wake_audrey
+    else => "Mabel would score {trial.score(mabel(), :autumn)} at tonight's show, but is asleep in the cold frame. Wake it in the nursery."
+  }
+}
+
+fn mabel() -> Genes {
+  Garden(1).pots[2].plant?.seedling.genes else panic("her pot is empty")
 }

@@ -5,6 +5,7 @@ import ../art/scenery { Light }
 import ../game
 import ../rules/garden { Garden }
 import ../rules/seasons { day_length }
+import ../rules/shows
 import ./day_bar { DayBar }
 import ./lens { Lens }
 import ./pot_card { PotCard }
@@ -21,7 +22,7 @@ pub view Sill() {
 
   <div class="sill">
     <section class="window-side" aria-label="The sill">
-      <p class="advice">{advice.for_now(game.garden)}</p>
+      <Advice/>
       <DayBar/>
       <Scene/>
       <div class="pot-cards">
@@ -32,6 +33,21 @@ pub view Sill() {
     </section>
     <Lens/>
   </div>
+}
+
+view Advice() {
+  // The sill changes at every tick, and these seldom do, so the judges' trials aren't run again.
+  live season = game.garden.season()
+  live awake = game.garden.pots.filter_map(it => it.plant?.seedling)
+  live asleep = game.garden.frame.places.filter_map(it => it?.seedling)
+  live is_show_morning = game.garden.clock is none and seasons.is_show_day(game.garden.day)
+  live left_out = if @is_show_morning {
+    shows.best_left_out(@season, @asleep, @awake)
+  } else {
+    none
+  }
+
+  <p class="advice">{advice.for_now(game.garden, @left_out)}</p>
 }
 
 fn light_of(garden: Garden) -> Light {
