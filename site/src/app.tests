@@ -91,6 +91,7 @@ test "every screen fits a phone" {
   tab.resize(360, 740)
   tab.click("Nursery")
   tab.click("Sow wild seed instead")
+  for name in ["Audrey", "Dido", "Gulliver"] { tab.click("Rest {name}") }
   for title in ["Sill", "Nursery", "Shows", "Field guide"] {
     tab.click(title)
     expect not tab.overflows_horizontally(css("html"))

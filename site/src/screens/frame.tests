@@ -237,3 +237,15 @@ test "the advice points to the frame when the sill is bare, and to its best on a
 fn mabel() -> Genes {
   Garden(1).pots[2].plant?.seedling.genes else panic("her pot is empty")
 }
+
+test "each sleeper is drawn in its own place, with its worn leaves" {
+  set_time_limit(1m)
+  tab = open_tab("/")
+  tab.double_click("Tickle")
+  click_all(tab, [
+    "Nursery", "Rest Darwin", "Rest Audrey", "Rest Mabel", "Wake Darwin", "Use empty pot 1",
+  ])
+  expect tab.texts(css(".bays .chalk")) == ["Audrey", "Mabel"]
+  expect tab.count(css(".bays .sleeper")) == 2 and tab.count(css(".bays .hollow")) == 4
+  expect tab.count(css(".bays .scar")) == 1 and tab.count(css("[data-place='1'] .scar")) == 1
+}

@@ -24,6 +24,7 @@ h2 { font-size: 1.3rem }
 .condition dd { font-size: 0.88rem; font-weight: 600; font-variant-numeric: tabular-nums }
 .condition .low { color: var(--cost) }
 
-@media (max-width: 78rem) { .bench { --across: 4 } }
+/* With six across, the gaps keep each sleeper's card under its place in the frame. */
+@media (max-width: 78rem) { .bench { --across: 4 } .gap { display: none } }
 @media (max-width: 50rem) { .bench { --across: 3 } .sowing { grid-column: 1 / -1 } }
 @media (max-width: 38rem) { .bench { --across: 2 } }

@@ -1,5 +1,6 @@
 // Where plants are compared and crossed, seedlings are chosen, and the cold frame stands.
 import icons { Icon }
+import ../art/frames
 import ../game
 import ../rules/cold_frame
 import ../rules/garden { Fate, PotNumber, Refusal, seedling_energy }
@@ -247,12 +248,17 @@ view Frame(season: Season) {
         }
       </p>
     </header>
+    <frames.Bays frame={game.garden.frame} is_open={game.garden.frame_refusal() is none}/>
     if @sleepers.is_empty() {
-      <p class="bare">"Rest a plant or a seedling here, to keep it for another season."</p>
+      <p class="muted">"Rest a plant or a seedling here, to keep it for another season."</p>
     }
     <div class="bench">
-      for sleeper in @sleepers key sleeper.seedling.id {
-        <SleeperCard sleeper={sleeper} season={season} on.wake={@waking = sleeper.seedling}/>
+      for place in 0..cold_frame.capacity {
+        if game.garden.frame.places[place] is some(sleeper) {
+          <SleeperCard sleeper={sleeper} season={season} on.wake={@waking = sleeper.seedling}/>
+        } else {
+          <div class="gap"></div>
+        }
       }
     </div>
     if @waking is some(sleeper) {

@@ -19,7 +19,7 @@ dd { font-size: 0.88rem; font-weight: 600 }
 
 .score { display: flex; align-items: center; gap: 0.3rem; font-size: 0.85rem }
 .score strong { margin-inline-start: auto; font-family: var(--font-heading); font-size: 1.4rem; line-height: 1 }
-.drowsy { font-size: 0.76rem; font-weight: 600; color: var(--rain) }
+.drowsy { font-size: 0.76rem; line-height: 1.25; font-weight: 600; color: var(--rain) }
 footer { display: grid; margin-top: auto }
 .medal { padding: 0 0.4rem; border-radius: 1rem; font-size: 0.72rem; font-weight: 600; color: #33240a }
 .gold { background: #f5cf55 }
