@@ -249,3 +249,11 @@ test "each sleeper is drawn in its own place, with its worn leaves" {
   expect tab.count(css(".bays .sleeper")) == 2 and tab.count(css(".bays .hollow")) == 4
   expect tab.count(css(".bays .scar")) == 1 and tab.count(css("[data-place='1'] .scar")) == 1
 }
+
+test "the field guide gives the frame's figures" {
+  tab = open_tab("/")
+  tab.click("Field guide")
+  for words in ["Up to 6 plants", "with 25 energy", "takes 1 energy in place of 3", "from 3 down"] {
+    expect tab.has_text(css(".frame-notes"), words)
+  }
+}

@@ -4,6 +4,8 @@ import widgets/shortcuts
 import ../art/traps
 import ../game
 import ../keys
+import ../rules/cold_frame
+import ../rules/garden { seedling_energy }
 import ../rules/insects { Insect }
 import ../rules/plant
 import ../rules/seasons { Season }
@@ -28,6 +30,7 @@ pub view Guide(on.restart) {
 
   <div class="guide">
     <Basics/>
+    <FrameNotes/>
     <section>
       <h2>"Who comes to the sill"</h2>
       <p class="muted">
@@ -78,6 +81,32 @@ view Basics() {
       <p>
         "Rain falls at random, and mostly near the rim. A short memory forgets one drop before the next, and deep hairs are seldom hit. "
         "Choose a memory a little longer than your prey's step, hairs where it walks, and no more speed than you need, since a fast snap costs more."
+      </p>
+    </div>
+  </section>
+}
+
+view FrameNotes() {
+  <section class="basics frame-notes">
+    <div>
+      <h2>"The cold frame"</h2>
+      <p>
+        "Up to {cold_frame.capacity} plants can sleep in the nursery's frame until their season comes round. Moves are free, and made in the morning. "
+        "Rest a plant, and its pot loses its lure and umbrella. A seedling can go straight in with {seedling_energy} energy, and a plant that you pot over can go in too."
+      </p>
+    </div>
+    <div>
+      <h2>"Asleep"</h2>
+      <p>
+        "A plant goes in with its traps at rest, and gets back nothing that it has used. It can't be tickled, crossed or shown. "
+        "Each night takes {plant.frame_upkeep} energy in place of {plant.upkeep}. It grows no leaves, and dies if it's left with nothing, so the night's report warns you from {cold_frame.low_energy} down."
+      </p>
+    </div>
+    <div>
+      <h2>"Waking"</h2>
+      <p>
+        "Wake a sleeper into any pot, and a plant that's there takes its place. Or compost it, to make room. "
+        "A plant that spent last night in the frame is drowsy, and can't flower today. It catches, and can be shown, as usual."
       </p>
     </div>
   </section>

@@ -17,7 +17,7 @@ pub view Shows() {
       } else {
         <h2>"Win gold in all three seasons"</h2>
         <p>
-          "On the last night of each season, your best plant is entered for you. Every show comes round again next year."
+          "On the last night of each season, the best plant on your sill is entered for you. Every show comes round again next year."
         </p>
       }
     </hgroup>
