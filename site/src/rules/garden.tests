@@ -117,7 +117,8 @@ test "a cross needs two plants that can both flower" {
   expect garden.cross(0, 0) fails Refusal.needs_two
   expect garden.cross(0, 3) fails Refusal.needs_two
   expect garden.cross(3, 0) fails Refusal.needs_two
-  garden.pots[3].plant = Plant(garden.pots[0].plant?.seedling else panic("no founder"), 29)
+  audrey = garden.pots[0].plant?.seedling else panic("no founder")
+  garden.pots[3].plant = Plant(Seedling { ..audrey, id: 0 }, 29)
   expect garden.cross(0, 3) fails Refusal.too_weak
   expect garden.cross(3, 0) fails Refusal.too_weak
 }
