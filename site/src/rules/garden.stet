@@ -136,6 +136,10 @@ pub type Garden {
   claim every pub method except [sow_wild, cross, pot_seedling, rest_seedling] {
     @tray == old @tray
   }
+  // Only a sowing adds to the tray, so no plant goes back there for fresh leaves.
+  claim every pub method except [sow_wild, cross] {
+    every waiting in @tray.seedlings { (old @tray.seedlings).has(waiting) }
+  }
   claim every pub method { keeps_records(old @records, @records) }
 
 pub Garden is Json
