@@ -322,3 +322,15 @@ test "a game that was saved before the cold frame opens as it was" {
   expect tab.texts(css(".tray h3")).sorted() == ["Basil", "Dido", "Gulliver", "Nipper", "Vesta"]
   expect tab.has_text(css(".frame-status"), "0 of 6 asleep.") and tab.count(css(".drowsy")) == 0
 }
+
+// The game wrote this before it had undo. Don't write it afresh.
+const old_sleepers: Str = embed "old_saves/sleepers.json"
+
+test "a game that was saved before undo opens with its sleepers" {
+  set_time_limit(1m)
+  tab = open_with(old_sleepers)
+  expect tab.texts(css(".name")) == ["Darwin"] and tab.is_visible("Honey draws flies")
+  tab.click("Nursery")
+  expect tab.texts(css(".cold-frame h3")) == ["Audrey", "Mabel"]
+  expect tab.texts(css(".condition dd")) == ["55", "4 · 3 · 4", "60", "4 · 4 · 4"]
+}
