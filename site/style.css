@@ -23,6 +23,8 @@ h1, h2, h3 { font-family: var(--font-heading) }
 .masthead [role="tablist"] { margin: 0 }
 .unreadable { margin-bottom: 0.9rem }
 main [role="tabpanel"] { margin: 0; padding: 0 }
+/* A message that ran to a second line would reach the Tickle button. */
+.toasts { width: min(28rem, 100vw - 2rem) }
 
 @media (max-width: 40rem) {
   .masthead { column-gap: 0.5rem }

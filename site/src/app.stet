@@ -54,6 +54,13 @@ table Screen | title: Str {
 
 var screen = Screen.sill
 
+// A message that followed the player out of the nursery would cover the Tickle button.
+task leave_message_behind {
+  restart on @screen
+
+  game.clear_message()
+}
+
 view Page() {
   <div class="page" on.keydown={if @screen == :sill { keys.press(event) }}>
     <traps.Paints/>

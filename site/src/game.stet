@@ -136,6 +136,16 @@ pub fn tickle(hair: Hair) {
   save()
 }
 
+// Says how a move went, in place of whatever was said of the one before. Only a toast that has a
+// button can be taken down early.
+action tell(message: Text, kind: toasts.Kind = :info) {
+  restart if running
+
+  _ = await toasts.show_with_button(message, "OK", kind: kind, duration: 5s)
+}
+
+pub fn clear_message() { tell.stop() }
+
 pub fn set_lure(pot: PotNumber, lure: Lure?) {
   @garden.set_lure(pot, lure)
   save()
@@ -144,7 +154,7 @@ pub fn set_lure(pot: PotNumber, lure: Lure?) {
 pub fn toggle_umbrella(pot: PotNumber) {
   // An empty pot has no button with which to take one down again.
   if @garden.pots[pot].plant is none { return }
-  if not @garden.toggle_umbrella(pot) { toasts.show("Both umbrellas are up. Take one down first.") }
+  if not @garden.toggle_umbrella(pot) { tell("Both umbrellas are up. Take one down first.") }
   save()
 }
 
@@ -157,7 +167,7 @@ pub fn dismiss_evening() {
 pub fn cross(parents: [Seedling]) -> Bool {
   [first, second] = parents.filter_map(parent => @garden.pot_of(parent.id)) else return false
   @garden.cross(first, second) catch refusal {
-    toasts.show(refusal.reason)
+    tell(refusal.reason)
     return false
   }
 
@@ -167,7 +177,7 @@ pub fn cross(parents: [Seedling]) -> Bool {
 
 pub fn sow_wild() -> Bool {
   @garden.sow_wild() catch refusal {
-    toasts.show(refusal.reason)
+    tell(refusal.reason)
     return false
   }
 
@@ -176,28 +186,28 @@ pub fn sow_wild() -> Bool {
 }
 
 pub fn pot_seedling(seedling: Seedling, pot: PotNumber, fate: Fate) {
-  @garden.pot_seedling(seedling.id, pot, fate) catch refusal { return toasts.show(refusal.reason) }
+  @garden.pot_seedling(seedling.id, pot, fate) catch refusal { return tell(refusal.reason) }
 
   save()
   watch(pot, 1)
-  toasts.show("{seedling.name} is on the sill.", kind: :success)
+  tell("{seedling.name} is on the sill.", kind: :success)
 }
 
 pub fn rest(resident: Seedling) {
-  pot = @garden.pot_of(resident.id) else return toasts.show(Refusal.no_plant.reason)
-  @garden.rest(pot) catch refusal { return toasts.show(refusal.reason) }
+  pot = @garden.pot_of(resident.id) else return tell(Refusal.no_plant.reason)
+  @garden.rest(pot) catch refusal { return tell(refusal.reason) }
   save()
-  toasts.show("{resident.name} is asleep in the cold frame.", kind: :success)
+  tell("{resident.name} is asleep in the cold frame.", kind: :success)
 }
 
 pub fn rest_seedling(seedling: Seedling) {
-  @garden.rest_seedling(seedling.id) catch refusal { return toasts.show(refusal.reason) }
+  @garden.rest_seedling(seedling.id) catch refusal { return tell(refusal.reason) }
   save()
-  toasts.show("{seedling.name} is asleep in the cold frame.", kind: :success)
+  tell("{seedling.name} is asleep in the cold frame.", kind: :success)
 }
 
 pub fn wake(sleeper: Seedling, pot: PotNumber) {
-  @garden.wake(sleeper.id, pot) catch refusal { return toasts.show(refusal.reason) }
+  @garden.wake(sleeper.id, pot) catch refusal { return tell(refusal.reason) }
   save()
   watch(pot, 1)
 }
@@ -205,7 +215,7 @@ pub fn wake(sleeper: Seedling, pot: PotNumber) {
 // Returns false, and says why, if the frame is shut. That spares the player a pointless question.
 pub fn try_frame() -> Bool {
   refusal = @garden.frame_refusal() else return true
-  toasts.show(refusal.reason)
+  tell(refusal.reason)
   false
 }
 
@@ -215,7 +225,7 @@ pub action ask_to_compost(sleeper: Seedling) {
   if not try_frame() { return }
   (question, detail) = ("Compost {sleeper.name}?", "It will be gone for good.")
   if await dialog.confirm(question, detail: detail, accept: "Compost", is_destructive: true) {
-    @garden.compost(sleeper.id) catch refusal { return toasts.show(refusal.reason) }
+    @garden.compost(sleeper.id) catch refusal { return tell(refusal.reason) }
     save()
   }
 }
