@@ -38,6 +38,7 @@ claim never uses ColdFrame.exchange except [
   Garden.rest_seedling,
   Garden.wake,
   Garden.compost,
+  Garden.undo,
 ]
 
 claim never uses Pot.advance except [Garden.advance]

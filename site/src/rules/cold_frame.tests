@@ -179,3 +179,82 @@ test "a plant that's potted over goes where it's sent, and nothing moves once th
   sill.run_until_night()
   expect asleep(sill) == "Mabel 59 444"
 }
+
+// Audrey is asleep in the second place, Darwin has honey and an umbrella, and the tray is full.
+fn before_a_slip() -> Garden {
+  var sill = Garden(1)
+  sill.set_lure(1, :honey)
+  _ = sill.toggle_umbrella(1)
+  sill.rest(2)
+  sill.rest(0)
+  sill.wake(3, 2)
+  sill.sow_wild()
+  sill
+}
+
+test "a move that's undone at once leaves no trace, and can't be undone twice" {
+  var sill = before_a_slip()
+  match each(0..4) {
+    0 => sill.rest(1)
+    1 => sill.wake(1, 1)
+    2 => sill.wake(1, 3)
+    else => sill.compost(1)
+  }
+
+  sill.undo()
+  expect sill == before_a_slip()
+  expect sill.undo() fails Refusal.nothing_to_undo
+}
+
+test "undoing a waking gives back no snap that was used since" {
+  var sill = before_a_slip()
+  sill.wake(1, 1)
+  snap(edit sill, 1, 2)
+  sill.set_lure(1, :moss)
+  sill.undo()
+  expect asleep(sill) == "Audrey 55 443" and sill.frame.places[1]?.leaves[2].trap.phase == :open
+  expect figures(potted(sill, 1)) == "Darwin 60 444"
+  expect (sill.pots[1].lure, sill.pots[1].has_umbrella) == (:moss, true)
+}
+
+test "a pot that an undo leaves empty loses its lure and umbrella" {
+  var sill = before_a_slip()
+  sill.wake(1, 3)
+  sill.set_lure(3, :moss)
+  expect sill.toggle_umbrella(3)
+  sill.undo()
+  expect sill == before_a_slip()
+}
+
+test "a rest isn't undone while that would take a third umbrella" {
+  var sill = Garden(1)
+  _ = sill.toggle_umbrella(1)
+  sill.rest(1)
+  expect sill.toggle_umbrella(0) and sill.toggle_umbrella(2)
+  before = copy sill
+  expect sill.undo() fails Refusal.no_umbrella
+  expect sill == before
+  _ = sill.toggle_umbrella(0)
+  sill.undo()
+  expect sill.pots.map(it => it.has_umbrella) == [false, true, true, false]
+
+  // A plant that had none doesn't need one.
+  sill.rest(0)
+  sill.undo()
+}
+
+test "a save can't have a move whose undoing would copy a plant, lose one or happen by day" {
+  var sill = before_a_slip()
+  sill.rest(2)
+  sill.compost(1)
+  text = json.encode(sill)
+  expect json.try_decode<Garden>(text) == sill
+  (good, bad) = each(
+    (`"id":1,`, `"id":2,`),
+    (`"id":1,`, `"id":3,`),
+    (`"id":1,`, `"id":4,`),
+    (`"place":1`, `"place":0`),
+    (`"day":1`, `"day":1,"clock":0`),
+  )
+  expect json.try_decode<Garden>(text.replace(good, bad)) is none
+}

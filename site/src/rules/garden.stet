@@ -22,6 +22,18 @@ pub type Clock = Int where 0 <= it <= day_length
 // Where a plant goes when a seedling is potted over it.
 pub type Fate = compost | frame
 
+// A move that can be undone: whom it moved, and into or out of which of the frame's places.
+pub data FrameMove is Json { name: Text, place: cold_frame.Place, kind: MoveKind }
+
+// Only a composted plant is kept here. Any other is moved back as it now is, since a copy would
+// give back the snaps that it has used meanwhile.
+pub type MoveKind =
+  | rest(number: PotNumber, lure: Lure?, had_umbrella: Bool)
+  | wake(number: PotNumber)
+  | compost(sleeper: Plant)
+
+pub MoveKind is Json
+
 // How a plant's day and night went. It has starved if `energy` isn't above zero.
 pub data Outcome is Json {
   id: Int,
@@ -51,6 +63,8 @@ pub table Refusal | reason: Str {
   frame_full      | "The cold frame is full."
   no_plant        | "That plant has left the sill."
   no_sleeper      | "That plant has left the frame."
+  nothing_to_undo | "That move can no longer be undone."
+  no_umbrella     | "That plant had an umbrella, and both are up now. Take one down on the sill first."
 }
 
 pub type Garden {
@@ -66,6 +80,8 @@ pub type Garden {
   pub readonly has_sown_today: Bool = false,
   // The best result so far at each season's show.
   pub readonly records: [Verdict?; 3] = [none, none, none],
+  // The morning's latest move in the nursery, if it can be undone.
+  pub readonly last_move: FrameMove? = none,
   seed: u32,
   dice: Dice,
 }
@@ -85,6 +101,8 @@ pub type Garden {
       }
     }
   }
+  // While a move can be undone it's still morning, and the way back is clear.
+  claim if @last_move is some(move) { @clock is none and has_way_back(move, @pots, @frame, @tray) }
   // Only these can change what's in a pot or in the frame, and each says just how.
   claim every pub method except [
     tickle,
@@ -94,6 +112,7 @@ pub type Garden {
     pot_seedling,
     rest,
     wake,
+    undo,
   ] {
     every number in 0..4 { @pots[number].plant == old @pots[number].plant }
   }
@@ -105,16 +124,18 @@ pub type Garden {
     rest_seedling,
     wake,
     compost,
+    undo,
   ] { @frame == old @frame }
   // However those change a plant, it gets no snaps back and no energy for nothing. Skipping to
-  // night takes many steps, and potting and waking bring another plant.
-  claim every pub method except [run_until_night, pot_seedling, wake] {
+  // night takes many steps, and potting, waking and undoing bring another plant.
+  claim every pub method except [run_until_night, pot_seedling, wake, undo] {
     every number in 0..4 {
       laws.gets_nothing_free(old @pots[number], @pots[number], @day > old @day)
     }
   }
   // Nor does it gain by being moved, and a plant that wasn't there before has come from the tray.
-  claim every pub method except [run_until_night] {
+  // Undo claims the same, with the compost in place of the tray.
+  claim every pub method except [run_until_night, undo] {
     every at in 0..10 {
       if plant_at(@pots, @frame, at) is some(later) {
         is_accounted_for(later, old self, @day > old @day)
@@ -141,6 +162,20 @@ pub type Garden {
     every waiting in @tray.seedlings { (old @tray.seedlings).has(waiting) }
   }
   claim every pub method { keeps_records(old @records, @records) }
+  // Only the nursery's moves and the window change what can be undone, and each says how.
+  claim every pub method except [
+    sow_wild,
+    cross,
+    pot_seedling,
+    rest_seedling,
+    rest,
+    wake,
+    compost,
+    undo,
+    open_window,
+  ] { @last_move == old @last_move }
+  // Nothing can be undone on a later day.
+  claim every pub method { @day == old @day or @last_move is none }
 
 pub Garden is Json
 
@@ -158,12 +193,21 @@ spec fn plant_at(pots: [Pot; 4], frame: ColdFrame, at: Int) -> Plant? {
 }
 
 spec fn is_accounted_for(later: Plant, before: Garden, is_overnight: Bool) -> Bool {
-  was_planted = any at in 0..10 {
+  was_planted(later, before, is_overnight)
+    or (before.tray.seedlings.has(later.seedling) and is_fresh(later))
+}
+
+spec fn was_planted(later: Plant, before: Garden, is_overnight: Bool) -> Bool {
+  any at in 0..10 {
     plant_at(before.pots, before.frame, at) is some(earlier)
       and laws.has_gained_nothing(earlier, later, is_overnight)
   }
+}
 
-  was_planted or (before.tray.seedlings.has(later.seedling) and is_fresh(later))
+spec fn was_just_composted(later: Plant, before: Garden) -> Bool {
+  before.last_move is some(move)
+    and move.kind is :compost(earlier)
+    and laws.has_gained_nothing(earlier, later, false)
 }
 
 spec fn is_fresh(young: Plant) -> Bool {
@@ -176,6 +220,20 @@ spec fn is_kept(owned: Plant?, after: Garden) -> Bool {
   earlier = owned else return true
   any at in 0..10 {
     plant_at(after.pots, after.frame, at)?.seedling == earlier.seedling
+  }
+}
+
+spec fn has_way_back(move: FrameMove, pots: [Pot; 4], frame: ColdFrame, seeds: Tray) -> Bool {
+  match move.kind {
+    :rest(number, _, _) =>
+      pots[number].plant is none and frame.places[move.place]?.seedling.name == move.name
+    :wake(number) => pots[number].plant?.seedling.name == move.name
+    :compost(sleeper) => sleeper.seedling.name == move.name
+      and frame.places[move.place] is none
+      and has_left_the_tray(sleeper.seedling.id, seeds)
+      and every at in 0..10 {
+        plant_at(pots, frame, at)?.seedling.id != sleeper.seedling.id
+      }
   }
 }
 
@@ -219,12 +277,13 @@ pub fn Garden.rain(self) -> Rain? {
 
 pub fn Garden.set_lure(edit self, number: PotNumber, lure: Lure?) { @pots[number].lure = lure }
 
+fn Garden.has_umbrella_for(self, number: PotNumber) -> Bool {
+  @pots[number].has_umbrella or @pots.count(it => it.has_umbrella) < umbrellas
+}
+
 // Returns false if there's no umbrella left to put up.
 pub fn Garden.toggle_umbrella(edit self, number: PotNumber) -> Bool {
-  if not @pots[number].has_umbrella and @pots.count(it => it.has_umbrella) >= umbrellas {
-    return false
-  }
-
+  if not @has_umbrella_for(number) { return false }
   @pots[number].has_umbrella = not @pots[number].has_umbrella
   true
 }
@@ -241,7 +300,10 @@ pub fn Garden.tickle(edit self, number: PotNumber, leaf: LeafNumber, hair: Hair)
 }
 
 pub fn Garden.open_window(edit self) {
+  claim @last_move is none
+
   @evening = none
+  @last_move = none
   if @clock is none { @clock = 0 }
 }
 
@@ -390,16 +452,17 @@ pub fn Garden.sowing_refusal(self) -> Refusal? {
 pub fn Garden.sow_wild(edit self) {
   claim succeeds == (old @clock is none and not old @has_sown_today)
   claim if succeeds { @has_sown_today and @tray.seedlings.size == tray.capacity }
-  claim if fails { identical(self, old self) }
+  claim if fails { identical(self, old self) } else { @last_move is none }
 
   if @sowing_refusal() is some(refusal) { fail refusal }
   @tray.sow_wild(edit @dice)
   @has_sown_today = true
+  @last_move = none
 }
 
 pub fn Garden.cross(edit self, first: PotNumber, second: PotNumber) {
   // A cross that's refused costs nothing, and one that isn't costs each parent one flowering.
-  claim if fails { identical(self, old self) }
+  claim if fails { identical(self, old self) } else { @last_move is none }
   claim if succeeds {
     every number in 0..4 {
       paid = if number == first or number == second { plant.flower_cost } else { 0 }
@@ -440,6 +503,7 @@ pub fn Garden.cross(edit self, first: PotNumber, second: PotNumber) {
   @pots[first].plant = mother
   @pots[second].plant = father
   @has_sown_today = true
+  @last_move = none
 }
 
 spec fn energy_in(place: Pot) -> Int { place.plant?.exact_energy() else 0 }
@@ -462,7 +526,7 @@ pub fn Garden.pot_seedling(edit self, id: Int, number: PotNumber, fate: Fate) {
     == (old @clock is none
       and (old @tray.seedlings).any(it => it.id == id)
       and (not is_resting or has_room(old @frame)))
-  claim if fails { identical(self, old self) }
+  claim if fails { identical(self, old self) } else { @last_move is none }
   claim if succeeds {
     any seedling in old @tray.seedlings {
       seedling.id == id
@@ -490,6 +554,7 @@ pub fn Garden.pot_seedling(edit self, id: Int, number: PotNumber, fate: Fate) {
   seedling = @tray.lift(id) else fail Refusal.no_seedling
   resident = replace(edit @pots[number].plant, Plant(seedling, seedling_energy))
   if place is some(free) { _ = @frame.exchange(free, resident) }
+  @last_move = none
 }
 
 // Why nothing can go into the frame or come out of it now, if that's so.
@@ -506,10 +571,17 @@ pub fn Garden.rest(edit self, number: PotNumber) {
   }
 
   claim every other in 0..4 { other == number or @pots[other] == old @pots[other] }
+  claim if succeeds {
+    @last_move is some(move)
+      and move.kind == :rest(number, old @pots[number].lure, old @pots[number].has_umbrella)
+      and (old @frame).places[move.place] is none
+  }
 
   if @frame_refusal() is some(refusal) { fail refusal }
   place = @frame.free_place() else fail Refusal.frame_full
   resident = @pots[number].plant else fail Refusal.no_plant
+  kind = MoveKind.rest(number, @pots[number].lure, @pots[number].has_umbrella)
+  @last_move = FrameMove { name: resident.seedling.name, place, kind }
   _ = @frame.exchange(place, resident)
   @pots[number] = Pot {}
 }
@@ -519,7 +591,7 @@ pub fn Garden.rest_seedling(edit self, id: Int) {
     == (old @clock is none
       and has_room(old @frame)
       and (old @tray.seedlings).any(it => it.id == id))
-  claim if fails { identical(self, old self) }
+  claim if fails { identical(self, old self) } else { @last_move is none }
   claim if succeeds {
     any seedling in old @tray.seedlings {
       seedling.id == id and has_taken_in(old @frame, @frame, Plant(seedling, seedling_energy))
@@ -534,6 +606,7 @@ pub fn Garden.rest_seedling(edit self, id: Int) {
   place = @frame.free_place() else fail Refusal.frame_full
   seedling = @tray.lift(id) else fail Refusal.no_seedling
   _ = @frame.exchange(place, Plant(seedling, seedling_energy))
+  @last_move = none
 }
 
 // Whatever was in the pot takes the sleeper's place.
@@ -542,31 +615,101 @@ pub fn Garden.wake(edit self, id: Int, number: PotNumber) {
   claim if fails { identical(self, old self) }
   claim every other in 0..4 { other == number or @pots[other] == old @pots[other] }
   claim if succeeds {
-    any place in 0..6 {
-      old @frame.places[place]?.seedling.id == id
-        and @pots[number] == Pot { ..old @pots[number], plant: old @frame.places[place] }
-        and is_refilled(old @frame, @frame, place, old @pots[number].plant)
-    }
+    @last_move is some(move)
+      and move.kind == :wake(number)
+      and (old @frame).places[move.place]?.seedling.id == id
+      and @pots[number] == Pot { ..old @pots[number], plant: (old @frame).places[move.place] }
+      and is_refilled(old @frame, @frame, move.place, old @pots[number].plant)
   }
 
   if @frame_refusal() is some(refusal) { fail refusal }
   place = @frame.place_of(id) else fail Refusal.no_sleeper
   resident = @pots[number].plant.take()
-  @pots[number].plant = @frame.exchange(place, resident)
+  sleeper = @frame.exchange(place, resident) else panic("its place was empty")
+  @last_move = FrameMove { name: sleeper.seedling.name, place, kind: :wake(number) }
+  @pots[number].plant = sleeper
 }
 
 pub fn Garden.compost(edit self, id: Int) {
   claim succeeds == (old @clock is none and is_asleep(id, old @frame))
   claim if fails { identical(self, old self) }
   claim if succeeds {
-    any place in 0..6 {
-      old @frame.places[place]?.seedling.id == id and is_refilled(old @frame, @frame, place, none)
-    }
+    @last_move is some(move)
+      and move.kind is :compost(composted)
+      and composted.seedling.id == id
+      and (old @frame).places[move.place] == composted
+      and is_refilled(old @frame, @frame, move.place, none)
   }
 
   if @frame_refusal() is some(refusal) { fail refusal }
   place = @frame.place_of(id) else fail Refusal.no_sleeper
-  _ = @frame.exchange(place, none)
+  sleeper = @frame.exchange(place, none) else panic("its place was empty")
+  @last_move = FrameMove { name: sleeper.seedling.name, place, kind: :compost(sleeper) }
+}
+
+pub fn Garden.undo(edit self) {
+  claim succeeds == (old @last_move is some(move) and not lacks_umbrella(move, old @pots))
+  claim if fails { identical(self, old self) } else { @last_move is none }
+  claim if succeeds {
+    old @last_move is some(move) and is_taken_back(move, old self, self)
+  }
+
+  // It never changes the day, the tray or the rosettes, and no plant gains by it.
+  claim self == Garden { ..old self, pots: @pots, frame: @frame, last_move: @last_move }
+  claim every at in 0..10 {
+    if plant_at(@pots, @frame, at) is some(later) {
+      was_planted(later, old self, false) or was_just_composted(later, old self)
+    }
+  }
+
+  latest = @last_move else fail Refusal.nothing_to_undo
+  match latest.kind {
+    :rest(number, lure, has_umbrella) => {
+      if has_umbrella and not @has_umbrella_for(number) { fail Refusal.no_umbrella }
+      @pots[number] = Pot { plant: @frame.exchange(latest.place, none), lure, has_umbrella }
+    }
+    :wake(number) => {
+      woken = @pots[number].plant.take()
+      @pots[number].plant = @frame.exchange(latest.place, woken)
+
+      // An umbrella that was left over an empty pot couldn't be taken down.
+      if @pots[number].plant is none { @pots[number] = Pot {} }
+    }
+    :compost(sleeper) => _ = @frame.exchange(latest.place, sleeper)
+  }
+
+  @last_move = none
+}
+
+// The plant had an umbrella, and other pots have them all.
+spec fn lacks_umbrella(move: FrameMove, pots: [Pot; 4]) -> Bool {
+  move.kind is :rest(number, _, true)
+    and not pots[number].has_umbrella
+    and pots.count(it => it.has_umbrella) == umbrellas
+}
+
+spec fn is_taken_back(move: FrameMove, before: Garden, after: Garden) -> Bool {
+  lying = before.frame.places[move.place]
+  match move.kind {
+    :rest(number, lure, has_umbrella) => is_repotted(before.pots, after.pots, number, Pot {
+      plant: lying,
+      lure,
+      has_umbrella,
+    }) and is_refilled(before.frame, after.frame, move.place, none)
+    :wake(number) => {
+      left = if lying is none { Pot {} } else { Pot { ..before.pots[number], plant: lying } }
+      is_repotted(before.pots, after.pots, number, left)
+        and is_refilled(before.frame, after.frame, move.place, before.pots[number].plant)
+    }
+    :compost(sleeper) =>
+      after.pots == before.pots and is_refilled(before.frame, after.frame, move.place, sleeper)
+  }
+}
+
+spec fn is_repotted(before: [Pot; 4], after: [Pot; 4], number: PotNumber, filled: Pot) -> Bool {
+  every other in 0..4 {
+    after[other] == (if other == number { filled } else { before[other] })
+  }
 }
 
 spec fn has_room(frame: ColdFrame) -> Bool {
