@@ -6,12 +6,16 @@ import ./plant { LeafNumber, Plant }
 
 data Card { id: Int, energy: Int, snaps: List<Int>, is_drowsy: Bool }
 
+// Who was where before a move that can be undone.
+data Earlier { move: Move, pots: List<Card?>, has_honey: List<Bool>, frame: List<Card> }
+
 data Model {
   pots: List<Card?>,
   has_honey: List<Bool>,
   frame: List<Card> = [],
   tray: List<Int> = [],
   is_open: Bool = false,
+  earlier: Earlier? = none,
 }
 
 type Move =
@@ -20,6 +24,7 @@ type Move =
   | wake(Int, PotNumber)
   | compost(Int)
   | pot(Int, PotNumber, Fate)
+  | undo
 
 fn seedling(id: Int) -> Card { Card { id, energy: 25, snaps: [4, 4, 4], is_drowsy: false } }
 
@@ -27,6 +32,7 @@ fn seedling(id: Int) -> Card { Card { id, energy: 25, snaps: [4, 4, 4], is_drows
 fn Model.make(edit self, move: Move) -> Bool {
   if @is_open { return false }
   has_room = @frame.size < 6
+  earlier = Earlier { move, pots: @pots, has_honey: @has_honey, frame: @frame }
   match move {
     :rest(number) => {
       resident = copy @pots[number] else return false
@@ -56,9 +62,23 @@ fn Model.make(edit self, move: Move) -> Bool {
       @tray.retain(it => it != id)
       @pots[number] = seedling(id)
     }
+    :undo => @go_back(copy @earlier else return false)
   }
 
+  @earlier = if move is :rest(_) | :wake(_, _) | :compost(_) { earlier } else { none }
   true
+}
+
+// Everyone goes back to where they were, in the state that they're now in.
+fn Model.go_back(edit self, earlier: Earlier) {
+  now = Map.of(@pots.filter_map(it => it) + @frame, it => (it.id, it))
+  @pots = earlier.pots.map(held => held.map(it => (now.get(it.id) else it)))
+  @frame = earlier.frame.map(it => (now.get(it.id) else it))
+  match earlier.move {
+    :rest(number) => @has_honey[number] = earlier.has_honey[number]
+    :wake(_, number) if @pots[number] is none => @has_honey[number] = false
+    else => {}
+  }
 }
 
 fn is_made(edit sill: Garden, move: Move) -> Bool {
@@ -69,6 +89,7 @@ fn is_made(edit sill: Garden, move: Move) -> Bool {
       :wake(id, number) => sill.wake(id, number)
       :compost(id) => sill.compost(id)
       :pot(id, number, fate) => sill.pot_seedling(id, number, fate)
+      :undo => sill.undo()
     }
   } catch _ {
     return false
@@ -98,13 +119,14 @@ fn one_of(ids: [Int], edit dice: Dice) -> Int {
 fn draw_move(model: Model, number: PotNumber, edit dice: Dice) -> Move {
   (waiting, sleeping) =
     (one_of(model.tray, edit dice), one_of(model.frame.map(it => it.id), edit dice))
-  match dice.between(0, 9) {
+  match dice.between(0, 12) {
     0..=1 => :rest(number)
     2..=3 => :put_in(waiting)
     4..=6 => :wake(sleeping, number)
     7 => :compost(sleeping)
     8 => :pot(waiting, number, :frame)
-    else => :pot(waiting, number, :compost)
+    9 => :pot(waiting, number, :compost)
+    else => :undo
   }
 }
 
@@ -114,12 +136,12 @@ test "every plant is where the moves left it, with what it had less 1 for each n
 ) {
   var sill = Garden(seed), dice = Dice(seed)
   var model = Model { pots: cards_on(sill), has_honey: [false, false, false, false] }
-  for _ in 0..60 {
+  for _ in 0..80 {
     number: PotNumber = dice.between(0, 3)
     match dice.between(0, 19) {
       0 | 1 if not model.is_open => if dice.one_in(2) {
         sill.open_window()
-        model.is_open = true
+        (model.is_open, model.earlier) = (true, none)
       }
       0..=5 if model.is_open => {
         sill.run_until_night()
@@ -135,6 +157,7 @@ test "every plant is where the moves left it, with what it had less 1 for each n
       2..=4 if not sill.has_sown_today => {
         sill.sow_wild()
         model.tray = sill.tray.seedlings.map(it => it.id)
+        model.earlier = none
       }
       5..=8 => {
         leaf: LeafNumber = dice.between(0, 2)
@@ -158,6 +181,7 @@ test "every plant is where the moves left it, with what it had less 1 for each n
       == model.frame.sorted_by(it => it.id)
     expect cards_on(sill) == model.pots and sill.tray.seedlings.map(it => it.id) == model.tray
     expect sill.pots.map(it => it.lure is not none) == model.has_honey
+    expect (sill.last_move is none) == (model.earlier is none)
     for sleeper in sleepers {
       expect sleeper.leaves.all(it => it.trap.charge == 0 and it.trap.phase is :open | :spent)
     }
