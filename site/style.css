@@ -25,6 +25,7 @@ h1, h2, h3 { font-family: var(--font-heading) }
 main [role="tabpanel"] { margin: 0; padding: 0 }
 /* A message that ran to a second line would reach the Tickle button. */
 .toasts { width: min(28rem, 100vw - 2rem) }
+.toasts.above-undo { --toasts-inset: auto 1rem 4.25rem auto }
 
 @media (max-width: 40rem) {
   .masthead { column-gap: 0.5rem }

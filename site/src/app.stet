@@ -97,7 +97,7 @@ view Page() {
       <EveningReport evening={evening} on.breed={@screen = :nursery}/>
     }
     <dialog.ConfirmDialog/>
-    <toasts.ToastList/>
+    <toasts.ToastList class.above-undo={@screen == :nursery and game.offer is not none}/>
     <tooltips.Tooltips/>
   </div>
 }

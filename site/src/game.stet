@@ -8,6 +8,7 @@ import ./rules/hairs { Hair }
 import ./rules/plant { LeafNumber, Seedling }
 import ./rules/pot { Lure }
 import ./rules/ticks { per_second, tick_ms }
+import ./words
 
 // Other tabs only hear of a save that differs from the last. Naming the tab makes sure that they
 // hear of one that takes over a day without changing it.
@@ -18,6 +19,11 @@ live saved = storage.slot<Save?>("flytrap-garden", none, on.outside_change: resu
 pub live is_save_unreadable = @saved.is_unreadable
 
 pub var garden = first_garden()
+
+// The last move is saved with the sill, so that any tab's next move replaces it. But only the tab
+// that made it offers to undo it, and a reload forgets that it did.
+var is_own_move = false
+pub live offer = if @is_own_move { @garden.last_move } else { none }
 
 // A day that was left partway through waits until it's resumed.
 pub var is_paused = @garden.clock is not none
@@ -56,9 +62,17 @@ fn restore(take sill: Garden) -> Garden {
 
 fn save() { @saved.set(Save { garden: @garden, tab: @this_tab }) }
 
+fn save_and_offer_undo() {
+  clear_message()
+  @is_own_move = true
+  save()
+}
+
 // Takes over the game that another tab has saved. Only the tab that's being played in runs the day.
 fn resume() {
-  @garden = saved_garden() else return
+  theirs = saved_garden() else return
+  if theirs.last_move != @garden.last_move { @is_own_move = false }
+  @garden = theirs
   @is_paused = @garden.clock is not none
 }
 
@@ -196,7 +210,7 @@ pub fn pot_seedling(seedling: Seedling, pot: PotNumber, fate: Fate) {
 pub fn rest(resident: Seedling) {
   pot = @garden.pot_of(resident.id) else return tell(Refusal.no_plant.reason)
   @garden.rest(pot) catch refusal { return tell(refusal.reason) }
-  save()
+  save_and_offer_undo()
   tell("{resident.name} is asleep in the cold frame.", kind: :success)
 }
 
@@ -208,7 +222,7 @@ pub fn rest_seedling(seedling: Seedling) {
 
 pub fn wake(sleeper: Seedling, pot: PotNumber) {
   @garden.wake(sleeper.id, pot) catch refusal { return tell(refusal.reason) }
-  save()
+  save_and_offer_undo()
   watch(pot, 1)
 }
 
@@ -226,6 +240,15 @@ pub action ask_to_compost(sleeper: Seedling) {
   (question, detail) = ("Compost {sleeper.name}?", "It will be gone for good.")
   if await dialog.confirm(question, detail: detail, accept: "Compost", is_destructive: true) {
     @garden.compost(sleeper.id) catch refusal { return tell(refusal.reason) }
-    save()
+    save_and_offer_undo()
   }
+}
+
+pub fn undo() {
+  // Another tab may have moved on, and this one not yet have heard.
+  @saved.read_again()
+  latest = copy @offer else return tell(Refusal.nothing_to_undo.reason)
+  @garden.undo() catch refusal { return tell(refusal.reason) }
+  save()
+  tell(words.undone(latest), kind: :success)
 }

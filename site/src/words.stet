@@ -1,4 +1,5 @@
 // How the page puts the game's facts into words.
+import ./rules/garden { FrameMove }
 import ./rules/leaf { Cause, Leaf }
 import ./rules/plant { Seedling }
 import ./rules/seasons { Day, Season }
@@ -24,6 +25,19 @@ pub fn show_date(today: Day, season: Season) -> Text {
     1 => "Tomorrow night"
     days => "In {days} days"
   }
+}
+
+pub fn undo_label(move: FrameMove) -> Text {
+  match move.kind {
+    :rest(_, _, _) => "Undo resting {move.name}"
+    :wake(_) => "Undo waking {move.name}"
+    :compost(_) => "Undo composting {move.name}"
+  }
+}
+
+pub fn undone(move: FrameMove) -> Text {
+  if move.kind is :rest(_, _, _) { return "{move.name} is back on the sill." }
+  "{move.name} is back in the cold frame."
 }
 
 pub fn cause_name(cause: Cause) -> Text {

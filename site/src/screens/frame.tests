@@ -7,16 +7,16 @@ import ../rules/trial
 
 with test_tabs
 
-fn click_all(tab: BrowserTab, labels: [Str]) {
+pub fn click_all(tab: BrowserTab, labels: [Str]) {
   for label in labels { tab.click(label) }
 }
 
-fn sleepers(tab: BrowserTab) -> List<Text> { tab.texts(css(".cold-frame h3")) }
+pub fn sleepers(tab: BrowserTab) -> List<Text> { tab.texts(css(".cold-frame h3")) }
 
 // Each sleeper's energy, and then its snaps.
-fn condition(tab: BrowserTab) -> List<Text> { tab.texts(css(".condition dd")) }
+pub fn condition(tab: BrowserTab) -> List<Text> { tab.texts(css(".condition dd")) }
 
-fn pass_day(tab: BrowserTab) {
+pub fn pass_day(tab: BrowserTab) {
   click_all(tab, ["Sill", "Open the window", "Skip to night", "Go to the nursery"])
 }
 

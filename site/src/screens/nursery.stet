@@ -7,6 +7,7 @@ import ../rules/garden { Fate, PotNumber, Refusal, seedling_energy }
 import ../rules/plant { Plant, Seedling, energy_to_flower, flower_cost }
 import ../rules/seasons { Season }
 import ../rules/trial
+import ../words
 import ./pot_picker { PotPicker }
 import ./specimen { SpecimenCard }
 
@@ -53,6 +54,18 @@ pub view Nursery() {
     </div>
     <SeedTray season={@season}/>
     <Frame season={@season}/>
+    <UndoOffer/>
+  </div>
+}
+
+view UndoOffer() {
+  <div class="undo" role="status">
+    if game.offer is some(move) {
+      <button on.click={game.undo()}>
+        <Icon name={icons.undo_2}/>
+        {words.undo_label(move)}
+      </button>
+    }
   </div>
 }
 
