@@ -237,7 +237,8 @@ pub action ask_to_compost(sleeper: Seedling) {
   skip if running
 
   if not try_frame() { return }
-  (question, detail) = ("Compost {sleeper.name}?", "It will be gone for good.")
+  question = "Compost {sleeper.name}?"
+  detail = "You can undo this until you make another move in the nursery, open the window, reload or start a new sill. Then it's gone for good."
   if await dialog.confirm(question, detail: detail, accept: "Compost", is_destructive: true) {
     @garden.compost(sleeper.id) catch refusal { return tell(refusal.reason) }
     save_and_offer_undo()

@@ -109,6 +109,15 @@ view FrameNotes() {
         "A plant that spent last night in the frame is drowsy, and can't flower today. It catches, and can be shown, as usual."
       </p>
     </div>
+    <div>
+      <h2>"Undoing a slip"</h2>
+      <p>
+        "After you rest a plant from the sill, wake a sleeper or compost one, a button at the foot of the nursery takes back that one move, for free. "
+        "It waits until your next move there, or until you open the window, reload or start a new sill. "
+        "Snaps that were used meanwhile stay used, and a rested plant that had an umbrella needs one to be free. "
+        "There's no redo, and sowing, potting and putting a seedling in the frame can't be undone."
+      </p>
+    </div>
   </section>
 }
 

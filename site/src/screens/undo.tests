@@ -218,3 +218,12 @@ test "a move that couldn't be saved can still be undone" {
   click_all(tab, ["Rest Audrey", "Rest Mabel", "Undo resting Mabel"])
   expect sleepers(tab) == ["Audrey"]
 }
+
+test "the field guide explains undo, and so does the question before composting" {
+  set_time_limit(1m)
+  tab = open_tab("/")
+  tab.click("Field guide")
+  expect tab.has_text(css(".frame-notes"), "takes back that one move")
+  click_all(tab, ["Nursery", "Rest Audrey", "Compost Audrey"])
+  expect tab.has_text(css("dialog[open]"), "You can undo this until you make another move")
+}
