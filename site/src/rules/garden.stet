@@ -394,6 +394,7 @@ spec fn leads_to(first: Garden, last: Garden, steps: Int) -> Bool {
 }
 
 fn Garden.end_day(edit self) {
+  proved require @clock is not none
   claim laws.sill_has_slept(old @pots, @pots) and laws.frame_has_slept(old @frame, @frame)
   claim @day == old @day + 1 and @clock is none and not @has_sown_today
   claim @tray == old @tray and keeps_records(old @records, @records)
