@@ -1,5 +1,8 @@
 // A press that was meant for the sill, and comes just after night has fallen.
-import test_tabs { BoundingBox, BrowserTab, becomes_true, css, open_tab, wait }
+import json
+import test_tabs { BoundingBox, BrowserTab, becomes_true, css, open_blank_tab, open_tab, wait }
+import ../rules/garden { Garden }
+import ../rules/ticks { per_second }
 import ./frame { click_all }
 
 with test_tabs
@@ -43,4 +46,148 @@ test "the report of a day that's skipped can be closed at once" {
   tab = open_tab("/")
   click_all(tab, ["Open the window", "Skip to night", "Back to the sill"])
   expect not has_report(tab) and tab.is_visible("Spring, day 2 of 4")
+}
+
+// The first day, saved a second before night falls.
+fn dusk() -> Text {
+  var sill = Garden(1), ticks = 0
+  sill.open_window()
+  var later = copy sill
+  while later.day == 1 {
+    later.advance()
+    ticks += 1
+    if ticks > per_second { sill.advance() }
+  }
+
+  `{"garden":` + json.encode(sill) + "}"
+}
+
+// A click or a tap is on the button that has this label, or `outside`.
+type Press = key(Text) | click(label: Text) | tap(label: Text)
+
+const outside = "outside the report"
+
+fn open_at_dusk(is_phone: Bool) -> BrowserTab {
+  tab = open_blank_tab()
+  if is_phone {
+    tab.add_touch_screen()
+    tab.resize(390, 844)
+  }
+
+  tab.store(:local, "flytrap-garden", dusk())
+  tab.visit("/")
+  tab.set_frame_rate(10)
+  tab.click("Resume")
+  tab.focus("Tickle")
+  tab
+}
+
+fn wait_for_night(tab: BrowserTab) { expect becomes_true(2s, () => has_report(tab)) }
+
+fn begin(tab: BrowserTab, press: Press) {
+  match press {
+    :key(name) => tab.key_down(name)
+    :click(label) => {
+      (x, y) = place_of(tab, label)
+      tab.point_at(report(), x, y)
+      tab.pointer_down()
+    }
+    :tap(label) => {
+      (x, y) = place_of(tab, label)
+      tab.finger_down(report(), x, y)
+    }
+  }
+}
+
+fn place_of(tab: BrowserTab, label: Str) -> (F64, F64) {
+  if label == outside { (-6.0, -6.0) } else { from_report(tab, tab.bounding_box(label)) }
+}
+
+// A key that's held for a while repeats.
+fn finish(tab: BrowserTab, press: Press, after: Duration = 0s) {
+  for _ in 0..after.ms() / 100 {
+    wait(100ms)
+    if press is :key(name) { tab.key_repeat(name) }
+  }
+
+  match press {
+    :key(name) => tab.key_up(name)
+    :click(_) => tab.pointer_up()
+    :tap(_) => tab.finger_up()
+  }
+}
+
+// All that a press could change.
+fn state_of(tab: BrowserTab) -> (Text, Text?, Bool) {
+  (tab.screen(), tab.stored(:local, "flytrap-garden"), tab.count(css("button.primary:focus")) == 1)
+}
+
+const presses: List<Press> = [
+  :key("space"),
+  :key("enter"),
+  :key("escape"),
+  :click(outside),
+  :click("Back to the sill"),
+  :click("Go to the nursery"),
+  :tap(outside),
+  :tap("Back to the sill"),
+  :tap("Go to the nursery"),
+]
+
+test "a press in the report's first second does nothing, however it ends, and a later one closes it" {
+  set_time_limit(5m)
+  (press, is_held_down) = (presses[each(0..presses.size)], each(false, true))
+  tab = open_at_dusk(press is :tap(_))
+  wait_for_night(tab)
+  untouched = state_of(tab)
+
+  // It comes at once, after 0.2 seconds, and after 0.8.
+  for pause in [0s, 200ms] {
+    wait(pause)
+    begin(tab, press)
+    finish(tab, press)
+    expect state_of(tab) == untouched
+  }
+
+  wait(600ms)
+  begin(tab, press)
+  finish(tab, press, after: if is_held_down { 400ms } else { 0s })
+  wait(if is_held_down { 0s } else { 2s })
+  expect state_of(tab) == untouched
+
+  begin(tab, press)
+  finish(tab, press)
+  expect not has_report(tab)
+  expect tab.is_visible("Your plants")
+    == (press is :click("Go to the nursery") | :tap("Go to the nursery"))
+}
+
+test "nor does a press that began before night fell" {
+  set_time_limit(2m)
+  press = each(Press.key("space"), :key("enter"), :key("escape"), :click("Tickle"))
+  tab = open_at_dusk(false)
+  wait(800ms)
+  if press is :click(label) {
+    tab.hover(label)
+    tab.pointer_down()
+  } else {
+    begin(tab, press)
+  }
+
+  wait_for_night(tab)
+  untouched = state_of(tab)
+  finish(tab, press, after: 1500ms)
+  expect state_of(tab) == untouched
+}
+
+test "the report stays for a second in a tab that only hears of the night" {
+  set_time_limit(1m)
+  tab = open_at_dusk(false)
+  other = open_tab("/")
+  wait_for_night(other)
+  other.press("escape")
+  expect has_report(tab) and has_report(other)
+  wait(1100ms)
+  other.press("escape")
+  expect not has_report(tab) and not has_report(other)
 }
