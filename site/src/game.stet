@@ -72,6 +72,7 @@ fn save_and_offer_undo() {
 fn resume() {
   theirs = saved_garden() else return
   if theirs.last_move != @garden.last_move { @is_own_move = false }
+  if theirs.evening is not none and theirs.evening != @garden.evening { hold_report() }
   @garden = theirs
   @is_paused = @garden.clock is not none
 }
@@ -115,7 +116,19 @@ fn advance() {
   if @garden.clock is not none { @ticks_run += 1 }
   is_on_the_second = @garden.clock is not none and @ticks_run % per_second == 0
   if is_on_the_second or @garden.snaps_today() != snaps or @garden.day != day { save() }
+  if @garden.day != day { hold_report() }
 }
+
+// A report that opens by itself can't be closed in its first second, when a press was meant for
+// the sill.
+action hold_report() {
+  restart if running
+
+  await next_draw()
+  await sleep(1s)
+}
+
+pub live is_report_held = hold_report.running
 
 // Starts the day, or pauses or resumes one that has begun.
 pub fn play_or_pause() {
@@ -173,6 +186,8 @@ pub fn toggle_umbrella(pot: PotNumber) {
 }
 
 pub fn dismiss_evening() {
+  // A phone's Back button closes a dialog with no press that the page could have ignored.
+  if @is_report_held { return }
   @garden.dismiss_evening()
   save()
 }

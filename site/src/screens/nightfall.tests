@@ -76,7 +76,7 @@ fn open_at_dusk(is_phone: Bool) -> BrowserTab {
 
   tab.store(:local, "flytrap-garden", dusk())
   tab.visit("/")
-  tab.set_frame_rate(10)
+  tab.set_frame_rate(5)
   tab.click("Resume")
   tab.focus("Tickle")
   tab
@@ -166,7 +166,7 @@ test "nor does a press that began before night fell" {
   set_time_limit(2m)
   press = each(Press.key("space"), :key("enter"), :key("escape"), :click("Tickle"))
   tab = open_at_dusk(false)
-  wait(800ms)
+  wait(600ms)
   if press is :click(label) {
     tab.hover(label)
     tab.pointer_down()
@@ -175,9 +175,24 @@ test "nor does a press that began before night fell" {
   }
 
   wait_for_night(tab)
-  untouched = state_of(tab)
+
+  // Enter tickled in time, so a charge goes on fading behind the report.
+  saved = tab.stored(:local, "flytrap-garden")
   finish(tab, press, after: 1500ms)
-  expect state_of(tab) == untouched
+  expect has_report(tab) and tab.is_focused("Back to the sill")
+  expect tab.stored(:local, "flytrap-garden") == saved
+}
+
+// The page hears of it only as the dialog's cancel event.
+test "nor does a phone's Back button" {
+  set_time_limit(1m)
+  tab = open_at_dusk(true)
+  wait_for_night(tab)
+  tab.fire_event(report(), "cancel")
+  expect has_report(tab)
+  wait(1100ms)
+  tab.fire_event(report(), "cancel")
+  expect not has_report(tab)
 }
 
 test "the report stays for a second in a tab that only hears of the night" {
