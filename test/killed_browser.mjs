@@ -1,0 +1,61 @@
+#!/usr/bin/env node
+// Kills Chromium two seconds after a save, and expects that sill to come back.
+import assert from "node:assert/strict"
+import { setTimeout as sleep } from "node:timers/promises"
+import { isDeepStrictEqual } from "node:util"
+import { Browser } from "./support/chromium.mjs"
+
+const a_day = ["Open the window", "Skip to night", "Back to the sill"]
+const on_the_sill = ".calendar, .name, .energy, .luring, .leaves button, .outlook, #play, dialog"
+
+setTimeout(() => assert.fail("the browser has stopped answering"), 300_000).unref()
+
+// Each test has a browser of its own, open at a new sill.
+async function test(title, play) {
+  const browser = new Browser()
+  await browser.start()
+  await browser.open()
+  try {
+    await play(browser)
+    console.log(`ok: ${title}`)
+  } catch (error) {
+    console.log(`failed: ${title}\n${error.message}`)
+    process.exitCode = 1
+  }
+
+  await browser.kill()
+}
+
+// Within two seconds of opening again, the sill has to show what it did before.
+async function kill_and_come_back(browser) {
+  await sleep(2000)
+  const before = await browser.texts(on_the_sill)
+  await browser.kill()
+  await browser.start()
+  await browser.open()
+  const deadline = Date.now() + 2000
+  while (Date.now() < deadline && !isDeepStrictEqual(await browser.texts(on_the_sill), before)) {
+    await sleep(20)
+  }
+
+  assert.deepEqual(await browser.texts(on_the_sill), before)
+}
+
+await test("five days that were skipped come back, with the Spring Show's result", async browser => {
+  await browser.press("Honey for Darwin")
+  for (let day = 0; day < 5; day++) await browser.press(...a_day)
+  await browser.press("Shows")
+  const results = await browser.texts(".who")
+  await browser.press("Sill")
+  await kill_and_come_back(browser)
+  assert.deepEqual(await browser.texts(".calendar strong"), ["Summer, day 2 of 4"])
+  await browser.press("Shows")
+  assert.deepEqual(await browser.texts(".who"), results)
+})
+
+await test("a snap isn't given back", async browser => {
+  await browser.press("Tickle", "Tickle")
+  await kill_and_come_back(browser)
+  assert.equal((await browser.texts(".energy"))[0], "55 energy")
+  assert.equal((await browser.texts(".leaves button"))[1], "Middle leaf, 3 snaps left")
+})
