@@ -59,3 +59,21 @@ await test("a snap isn't given back", async browser => {
   assert.equal((await browser.texts(".energy"))[0], "55 energy")
   assert.equal((await browser.texts(".leaves button"))[1], "Middle leaf, 3 snaps left")
 })
+
+// Each kill after the first finds the sill from an earlier one to be confused with.
+await test("whatever kind of save was last, it comes back, kill after kill", async browser => {
+  const kinds = [
+    ["Nursery", "Sow wild seed instead", "Keep Dido", "Use empty pot 4", "Sill"],
+    ["Nursery", "Rest Audrey", "Rest Mabel", "Undo resting Mabel", "Sill"],
+    ["Open the window", "Pause"],
+    ["Skip to night"],
+    ["Back to the sill", "Field guide", "Start a new sill", "Start over"],
+  ]
+  for (const presses of kinds) {
+    await browser.press(...presses)
+    await kill_and_come_back(browser)
+
+    // A report that comes back by itself takes no presses for a second.
+    await sleep(1200)
+  }
+})
