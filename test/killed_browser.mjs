@@ -1,6 +1,7 @@
 #!/usr/bin/env node
 // Kills Chromium two seconds after a save, and expects that sill to come back.
 import assert from "node:assert/strict"
+import { readFileSync } from "node:fs"
 import { setTimeout as sleep } from "node:timers/promises"
 import { isDeepStrictEqual } from "node:util"
 import { Browser } from "./support/chromium.mjs"
@@ -76,4 +77,31 @@ await test("whatever kind of save was last, it comes back, kill after kill", asy
     // A report that comes back by itself takes no presses for a second.
     await sleep(1200)
   }
+})
+
+// Darwin has honey, and Audrey and Mabel are asleep.
+async function store_in_the_old_place(browser) {
+  const text = readFileSync("site/src/old_saves/sleepers.json", "utf8")
+  await browser.run(text => localStorage.setItem("flytrap-garden", text), text)
+}
+
+await test("a save in the old place outlasts a kill once it has been opened", async browser => {
+  await store_in_the_old_place(browser)
+  await browser.open()
+  await kill_and_come_back(browser)
+  assert.deepEqual(await browser.texts(".name"), ["Darwin"])
+})
+
+await test("a save in the old place doesn't come back over a new sill", async browser => {
+  await store_in_the_old_place(browser)
+  await browser.quit()
+  await browser.start()
+  await browser.open()
+  assert.deepEqual(await browser.texts(".name"), ["Darwin"])
+  await browser.press("Field guide", "Start a new sill", "Start over")
+  await kill_and_come_back(browser)
+  await kill_and_come_back(browser)
+  await browser.press("Nursery")
+  assert.deepEqual(await browser.texts(".specimen h3"), ["Audrey", "Darwin", "Mabel"])
+  assert.deepEqual(await browser.texts(".cold-frame h3"), [])
 })

@@ -15,8 +15,15 @@ import ./words
 data Save is Json { garden: Garden, tab: Int = 0 }
 
 var this_tab = Random.below(1_000_000_000)
-live saved = storage.slot<Save?>("flytrap-garden", none, on.outside_change: resume())
-pub live is_save_unreadable = @saved.is_unreadable
+
+// Only this area outlasts a killed browser. What a kill took comes back a moment after the page
+// opens, as an outside change.
+live saved = storage.slot<Save?>("flytrap-garden", none, area: :unsent, on.outside_change: resume())
+live has_save = @saved.value is not none or @saved.is_unreadable
+
+// Where the page used to save. It's never written, and only counts until there's a save above.
+live old_save = storage.slot<Save?>("flytrap-garden", none, area: :local)
+pub live is_save_unreadable = if @has_save { @saved.is_unreadable } else { @old_save.is_unreadable }
 
 pub var garden = first_garden()
 
@@ -40,9 +47,19 @@ const fast_speed = 3.0
 
 fn new_garden() -> Garden { Garden(u32(Random.below(1_000_000_000))) }
 
-fn first_garden() -> Garden { saved_garden() else new_garden() }
+fn first_garden() -> Garden {
+  garden_in(if @has_save { @saved.value } else { @old_save.value }) else new_garden()
+}
 
-fn saved_garden() -> Garden? { restore(try @saved.value?.garden) }
+fn garden_in(found: Save?) -> Garden? { restore(try found?.garden) }
+
+// Makes an old save safe from a kill, even if no move follows. It waits first, in case a kill has
+// taken a later save, which is about to come back.
+task carry_over_old_save {
+  if @old_save.value is none { return }
+  await sleep(1s)
+  if not @has_save { save() }
+}
 
 // A morning is only saved at each move, and there's no telling how long it went on after that. So
 // it comes back with its traps at rest, and never with a charge that the player has seen fade.
@@ -70,7 +87,7 @@ fn save_and_offer_undo() {
 
 // Takes over the game that another tab has saved. Only the tab that's being played in runs the day.
 fn resume() {
-  theirs = saved_garden() else return
+  theirs = garden_in(@saved.value) else return
   if theirs.last_move != @garden.last_move { @is_own_move = false }
   if theirs.evening is not none and theirs.evening != @garden.evening { hold_report() }
   @garden = theirs

@@ -6,6 +6,14 @@ import ./rules/seasons { day_length }
 with test_tabs
 
 fn open_with(saved_text: Str) -> BrowserTab {
+  tab = open_tab("/")
+  tab.store(:unsent, "flytrap-garden", saved_text, is_heard: false)
+  tab.reload()
+  tab
+}
+
+// The page used to save in :local, from where a killed browser could lose it.
+fn open_with_old(saved_text: Str) -> BrowserTab {
   tab = open_blank_tab()
   tab.store(:local, "flytrap-garden", saved_text)
   tab.visit("/")
@@ -13,7 +21,7 @@ fn open_with(saved_text: Str) -> BrowserTab {
 }
 
 fn saved_in(tab: BrowserTab) -> Garden {
-  json.decode<Save>(tab.stored(:local, "flytrap-garden") else "").garden
+  json.decode<Save>(tab.stored(:unsent, "flytrap-garden") else "").garden
 }
 
 test "a reload doesn't give back a snap, or lose a lure or an umbrella" {
@@ -135,7 +143,7 @@ test "two tabs share one sill, and only the one that was last played in runs the
 test "a tab keeps its sill when the save is removed, and saves it at the next move" {
   tab = open_tab("/")
   tab.click("Honey for Darwin")
-  tab.store(:local, "flytrap-garden", none)
+  tab.store(:unsent, "flytrap-garden", none)
   tab.click("Moss for Audrey")
   expect saved_in(tab).pots.map(it => it.lure) == [:moss, :honey, none, none]
 }
@@ -277,15 +285,15 @@ test "a save that can't be read is only replaced by a move that's made after a w
   if not is_there_first {
     tab.click("Open the window")
     expect not tab.is_visible(unreadable_warning)
-    tab.store(:local, "flytrap-garden", bad)
+    tab.store(:unsent, "flytrap-garden", bad)
   }
 
   wait(3s)
-  expect tab.stored(:local, "flytrap-garden") == bad
+  expect tab.stored(:unsent, "flytrap-garden") == bad
   expect tab.is_visible(unreadable_warning)
   tab.click("Honey for Darwin")
   expect saved_in(tab).pots[1].lure == :honey and not tab.is_visible(unreadable_warning)
-  expect tab.stored(:local, "flytrap-garden.unread") == bad
+  expect tab.stored(:unsent, "flytrap-garden.unread") == bad
 }
 
 // The game wrote these before it had a cold frame. Don't write them afresh.
@@ -295,7 +303,7 @@ const old_midday: Str = embed "old_saves/midday.json"
 test "a game that was saved before the cold frame opens as it was" {
   set_time_limit(1m)
   is_midday = each(false, true)
-  tab = open_with(if is_midday { old_midday } else { old_morning })
+  tab = open_with_old(if is_midday { old_midday } else { old_morning })
   expect not tab.is_visible(unreadable_warning)
   if not is_midday {
     expect tab.texts(css(".night-news li")) == [
@@ -328,9 +336,68 @@ const old_sleepers: Str = embed "old_saves/sleepers.json"
 
 test "a game that was saved before undo opens with its sleepers" {
   set_time_limit(1m)
-  tab = open_with(old_sleepers)
+  tab = open_with_old(old_sleepers)
   expect tab.texts(css(".name")) == ["Darwin"] and tab.is_visible("Honey draws flies")
   tab.click("Nursery")
   expect tab.texts(css(".cold-frame h3")) == ["Audrey", "Mabel"]
   expect tab.texts(css(".condition dd")) == ["55", "4 · 3 · 4", "60", "4 · 4 · 4"]
+}
+
+// Darwin has honey, and Audrey is asleep.
+fn old_honey_and_sleeper() -> Text {
+  var played = Garden(1)
+  played.set_lure(1, :honey)
+  played.rest(0)
+  json.encode(Save { garden: played })
+}
+
+test "a save in the old place opens as it was, and never comes back over a later one" {
+  set_time_limit(2m)
+  tab = open_with_old(old_honey_and_sleeper())
+  tab.set_frame_rate(4)
+  expect tab.texts(css("[data-card='1'] .luring")) == ["Honey draws flies"]
+  tab.click("Nursery")
+  expect tab.texts(css(".cold-frame h3")) == ["Audrey"]
+  expect tab.texts(css(".condition dd"))[0] == "60"
+  tab.click("Rest Mabel")
+  tab.reload()
+  wait(2s)
+  tab.click("Nursery")
+  expect tab.texts(css(".cold-frame h3")) == ["Audrey", "Mabel"]
+  for label in ["Field guide", "Start a new sill", "Start over"] { tab.click(label) }
+  tab.reload()
+  expect tab.texts(css(".name")) == ["Audrey", "Darwin", "Mabel"]
+
+  // Not even over one that can't be read, since it would give back every snap used since.
+  tab.store(:unsent, "flytrap-garden", "damaged")
+  tab.reload()
+  wait(2s)
+  expect tab.is_visible(unreadable_warning) and not tab.is_visible("Honey draws flies")
+  expect tab.stored(:unsent, "flytrap-garden") == "damaged"
+}
+
+test "a save in the old place opens even if there's no room to copy it" {
+  set_time_limit(1m)
+  tab = open_blank_tab()
+  tab.store(:local, "flytrap-garden", old_honey_and_sleeper())
+  tab.set_storage_full(true)
+  tab.set_frame_rate(4)
+  tab.visit("/")
+  wait(2s)
+  tab.reload()
+  expect tab.texts(css(".name")) == ["Darwin", "Mabel"] and tab.is_visible("Honey draws flies")
+}
+
+test "a save in the old place that can't be read is told of until the next move, and is kept" {
+  set_time_limit(1m)
+  bad = old_honey_and_sleeper().first_bytes(200)
+  tab = open_with_old(bad)
+  tab.set_frame_rate(4)
+  wait(3s)
+  expect tab.is_visible(unreadable_warning) and tab.stored(:unsent, "flytrap-garden") is none
+  tab.click("Moss for Audrey")
+  expect not tab.is_visible(unreadable_warning)
+  tab.reload()
+  expect tab.is_visible("Moss draws spiders") and not tab.is_visible(unreadable_warning)
+  expect tab.stored(:local, "flytrap-garden") == bad
 }

@@ -76,6 +76,13 @@ export class Browser {
     await this.#ended()
   }
 
+  // Lets it write everything to disk.
+  async quit() {
+    this.#session = undefined
+    this.#send("Browser.close")
+    await this.#ended()
+  }
+
   // Calls the function in the page.
   async run(work, ...values) {
     const { result, exceptionDetails } = await this.#send("Runtime.evaluate", {

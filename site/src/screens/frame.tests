@@ -153,13 +153,13 @@ test "a plant that's potted over can go to the frame, which is shut while the wi
   expect tab.texts(css(".energy"))[2] == "25 energy"
 
   click_all(tab, ["Open the window", "Nursery"])
-  saved = tab.stored(:local, "flytrap-garden")
+  saved = tab.stored(:unsent, "flytrap-garden")
   for label in ["Rest Audrey", "Wake Mabel", "Compost Mabel", "Rest Basil"] {
     wait(6s)
     expect tab.count(css(".toast")) == 0
     tab.click(label)
     expect tab.has_text(css(".toast"), "The cold frame stays shut until the morning.")
-    expect tab.count(css("dialog[open]")) == 0 and tab.stored(:local, "flytrap-garden") == saved
+    expect tab.count(css("dialog[open]")) == 0 and tab.stored(:unsent, "flytrap-garden") == saved
   }
 
   tab.click("Sill")

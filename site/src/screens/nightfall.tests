@@ -28,7 +28,7 @@ test "a click that's 0.2 seconds too late for Tickle leaves the show's result to
   click_all(tab, ["Darwin", "Open the window", "Faster"])
   tickle = tab.bounding_box("Tickle")
   expect becomes_true(1m, () => has_report(tab))
-  saved = tab.stored(:local, "flytrap-garden")
+  saved = tab.stored(:unsent, "flytrap-garden")
   wait(200ms)
   (x, y) = from_report(tab, tickle)
   tab.point_at(report(), x, y)
@@ -36,7 +36,7 @@ test "a click that's 0.2 seconds too late for Tickle leaves the show's result to
   tab.pointer_up()
   wait(2s)
   expect has_report(tab) and tab.has_text(css(".result"), "at the Spring Show")
-  expect tab.stored(:local, "flytrap-garden") == saved
+  expect tab.stored(:unsent, "flytrap-garden") == saved
   tab.click("Back to the sill")
   expect not has_report(tab)
 }
@@ -119,7 +119,7 @@ fn finish(tab: BrowserTab, press: Press, after: Duration = 0s) {
 
 // All that a press could change.
 fn state_of(tab: BrowserTab) -> (Text, Text?, Bool) {
-  (tab.screen(), tab.stored(:local, "flytrap-garden"), tab.count(css("button.primary:focus")) == 1)
+  (tab.screen(), tab.stored(:unsent, "flytrap-garden"), tab.count(css("button.primary:focus")) == 1)
 }
 
 const presses: List<Press> = [
@@ -177,10 +177,10 @@ test "nor does a press that began before night fell" {
   wait_for_night(tab)
 
   // Enter tickled in time, so a charge goes on fading behind the report.
-  saved = tab.stored(:local, "flytrap-garden")
+  saved = tab.stored(:unsent, "flytrap-garden")
   finish(tab, press, after: 1500ms)
   expect has_report(tab) and tab.is_focused("Back to the sill")
-  expect tab.stored(:local, "flytrap-garden") == saved
+  expect tab.stored(:unsent, "flytrap-garden") == saved
 }
 
 // The page hears of it only as the dialog's cancel event.

@@ -130,10 +130,10 @@ test "an undo that needs a third umbrella says so, changes nothing, and can be t
   tab = open_tab("/")
   click_all(tab, ["Umbrella for Darwin", "Nursery", "Rest Darwin"])
   click_all(tab, ["Sill", "Umbrella for Audrey", "Umbrella for Mabel", "Nursery"])
-  saved = tab.stored(:local, "flytrap-garden")
+  saved = tab.stored(:unsent, "flytrap-garden")
   tab.click("Undo resting Darwin")
   expect tab.has_text(css(".toast"), "That plant had an umbrella, and both are up now.")
-  expect sleepers(tab) == ["Darwin"] and tab.stored(:local, "flytrap-garden") == saved
+  expect sleepers(tab) == ["Darwin"] and tab.stored(:unsent, "flytrap-garden") == saved
   click_all(tab, ["Sill", "Umbrella for Mabel", "Nursery", "Undo resting Darwin", "Sill"])
   expect tab.count(css(".canopy")) == 2 and tab.count(css("[data-pot='1'] .canopy")) == 1
 }
@@ -204,10 +204,10 @@ test "an undo is refused in a tab that hasn't heard of a later save" {
   tab = open_tab("/")
   click_all(tab, ["Nursery", "Rest Darwin"])
   later = `{"garden":` + json.encode(Garden(1)) + "}"
-  tab.store(:local, "flytrap-garden", later, is_heard: false)
+  tab.store(:unsent, "flytrap-garden", later, is_heard: false)
   tab.click("Undo resting Darwin")
   expect tab.is_visible("That move can no longer be undone.") and offer(tab) == ""
-  expect tab.stored(:local, "flytrap-garden") == later
+  expect tab.stored(:unsent, "flytrap-garden") == later
 }
 
 test "a move that couldn't be saved can still be undone" {
