@@ -234,6 +234,24 @@ test "the advice points to the frame when the sill is bare, and to its best on a
   }
 }
 
+test "the advice warns that a sleeper with 2 energy would starve before the judging" {
+  set_time_limit(3m)
+  tab = open_tab("/")
+  tab.set_frame_rate(4)
+  for snap in 0..11 {
+    tab.click(css(".leaves button:nth-child({snap % 3 + 1})"))
+    tab.double_click("Tickle")
+    if snap % 3 == 2 { wait(5s) }
+  }
+
+  click_all(tab, ["Nursery", "Rest Audrey"])
+  expect condition(tab)[0] == "5"
+  for _ in 0..3 { pass_day(tab) }
+  tab.click("Sill")
+  expect advice(tab)
+    == "Audrey would score 41 at tonight's show, but is asleep in the cold frame with only 2 energy. If you wake it, it must eat before night, or it will starve before the judging."
+}
+
 fn mabel() -> Genes {
   Garden(1).pots[2].plant?.seedling.genes else panic("her pot is empty")
 }
