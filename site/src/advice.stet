@@ -1,5 +1,6 @@
 // The one line of advice that's shown above the sill.
 import ./rules/garden { Garden }
+import ./rules/plant { Plant }
 import ./rules/pot { Lure }
 import ./rules/shows { Verdict }
 import ./words
@@ -7,6 +8,13 @@ import ./words
 // `left_out` is a sleeper that there's still time to wake for tonight's show, where it would beat
 // the sill. It's slow to find, so the caller keeps it.
 pub fn for_now(sill: Garden, left_out: Verdict?) -> Text {
+  // It never has the player wake a plant that the night's upkeep would kill, without saying so.
+  claim every sleeper in sill.frame.sleepers() {
+    if is_meant(sleeper, sill, left_out) and sleeper.exact_energy() <= 3 {
+      result.contains("it will starve")
+    }
+  }
+
   if left_out is some(best) {
     return "{best.entrant.name} would score {best.score} at tonight's show, but is asleep in the cold frame. Wake it in the nursery."
   }
@@ -47,4 +55,10 @@ pub fn for_now(sill: Garden, left_out: Verdict?) -> Text {
   }
 
   "{show}, and wants a plant that catches {season.quarry.plural} and ignores {season.rain.plural}. Breed one in the nursery."
+}
+
+// Whether the advice is to wake this sleeper, or any that the player likes.
+spec fn is_meant(sleeper: Plant, sill: Garden, left_out: Verdict?) -> Bool {
+  best = left_out else return sill.pots.all(it => it.plant is none)
+  best.entrant.id == sleeper.seedling.id
 }
