@@ -1,6 +1,6 @@
 // The one line of advice that's shown above the sill.
 import ./rules/garden { Garden }
-import ./rules/plant { Plant }
+import ./rules/plant { Plant, upkeep }
 import ./rules/pot { Lure }
 import ./rules/shows { Verdict }
 import ./words
@@ -16,12 +16,17 @@ pub fn for_now(sill: Garden, left_out: Verdict?) -> Text {
   }
 
   if left_out is some(best) {
-    return "{best.entrant.name} would score {best.score} at tonight's show, but is asleep in the cold frame. Wake it in the nursery."
+    missed = "{best.entrant.name} would score {best.score} at tonight's show, but is asleep in the cold frame"
+    weak = too_weak_to_wake(sill).first_where(it => it.seedling.id == best.entrant.id)
+      else return "{missed}. Wake it in the nursery."
+    return "{missed} with only {weak.energy()} energy. If you wake it, it must eat before night, or it will starve before the judging."
   }
 
   plants = sill.pots.filter_map(it => it.plant)
   if plants.is_empty() and not sill.frame.sleepers().is_empty() {
-    return "The sill is bare, but the cold frame isn't. Wake a sleeper in the nursery, any morning."
+    bare = "The sill is bare, but the cold frame isn't. Wake a sleeper in the nursery, any morning."
+    if too_weak_to_wake(sill).is_empty() { return bare }
+    return "{bare} If you wake one with {upkeep} energy or less, it must eat before night, or it will starve."
   }
 
   season = sill.season()
@@ -55,6 +60,11 @@ pub fn for_now(sill: Garden, left_out: Verdict?) -> Text {
   }
 
   "{show}, and wants a plant that catches {season.quarry.plural} and ignores {season.rain.plural}. Breed one in the nursery."
+}
+
+// The sleepers that a night on the sill would kill, unless they ate first.
+fn too_weak_to_wake(sill: Garden) -> List<Plant> {
+  sill.frame.sleepers().filter(it => it.energy() <= upkeep)
 }
 
 // Whether the advice is to wake this sleeper, or any that the player likes.

@@ -29,6 +29,13 @@ test "a sleeper that's named has its energy told from 3 down" {
     == "Audrey would score 41 at tonight's show, but is asleep in the cold frame. Wake it in the nursery."
 }
 
+test "the advice on a bare sill warns of any sleeper that's too weak to wake" {
+  bare = "The sill is bare, but the cold frame isn't. Wake a sleeper in the nursery, any morning."
+  expect advice_on(morning(3, 4, 4, [0, 1, 2])) == bare
+  expect advice_on(morning(3, 60, 3, [0, 1, 2]))
+    == "{bare} If you wake one with 3 energy or less, it must eat before night, or it will starve."
+}
+
 // The night itself says who would starve. Advice that names no plant could mean any sleeper.
 test "advice to wake a plant speaks of starving just when the night's upkeep would kill it" {
   set_time_limit(2m)
