@@ -227,3 +227,22 @@ test "the field guide explains undo, and so does the question before composting"
   click_all(tab, ["Nursery", "Rest Audrey", "Compost Audrey"])
   expect tab.has_text(css("dialog[open]"), "You can undo this until you make another move")
 }
+
+const save_warning = "Your changes couldn't be saved on this device."
+
+test "the warning about a failed save leaves the undo button to be pressed" {
+  set_time_limit(2m)
+  (width, height) = each((320, 640), (390, 844), (1280, 800))
+  tab = open_tab("/")
+  tab.resize(width, height)
+  tab.set_storage_full(true)
+  click_all(tab, ["Nursery", "Rest Darwin"])
+  wait(500ms)
+  warning = tab.bounding_box(css(":is(.toast, #notices p)", showing: save_warning))
+  message = tab.bounding_box(css(".toast", showing: "Darwin is asleep in the cold frame."))
+  button = tab.bounding_box("Undo resting Darwin")
+  expect not warning.overlaps(button) and not warning.overlaps(message)
+  expect not message.overlaps(button)
+  click_all(tab, ["Undo resting Darwin", "Sill"])
+  expect in_pot(tab, 1) == "Darwin, 60 energy, No lure set out"
+}
