@@ -246,3 +246,50 @@ test "the warning about a failed save leaves the undo button to be pressed" {
   click_all(tab, ["Undo resting Darwin", "Sill"])
   expect in_pot(tab, 1) == "Darwin, 60 energy, No lure set out"
 }
+
+// The warning and `others` more things float over the page, each whole and clear of the rest.
+fn expect_all_in_sight(tab: BrowserTab, others: Int, width: Int, height: Int) {
+  wait(500ms)
+  floating = ".toast, #notices p, .undo button"
+  expect tab.count(css(floating), showing: save_warning) == 1
+  expect not tab.overflows_horizontally(css(floating))
+  boxes = tab.bounding_boxes(css(floating))
+  expect boxes.size == others + 1
+  for i, box in boxes {
+    expect 0.0 <= box.x and box.x + box.width <= F64(width)
+    expect 0.0 <= box.y and box.y + box.height <= F64(height)
+    expect not boxes[..i].any(it => it.overlaps(box))
+  }
+}
+
+test "whatever move is made while saves fail, nothing that floats over the page hides another" {
+  set_time_limit(5m)
+  (width, height) = each((320, 640), (390, 844), (700, 360), (1280, 800))
+  tab = open_tab("/")
+  tab.resize(width, height)
+  tab.set_frame_rate(4)
+  tab.set_storage_full(true)
+
+  // Each has how many messages and undo buttons it leaves. The third's refusal is the longest.
+  moves: List<(List<Str>, Int)> = [
+    (["Umbrella for Darwin", "Nursery", "Rest Darwin"], 2),
+    (["Sill", "Umbrella for Audrey", "Umbrella for Mabel", "Nursery"], 1),
+    (["Undo resting Darwin"], 2),
+    (["Wake Darwin", "Use empty pot 4"], 1),
+    (["Sill", "Umbrella for Darwin"], 1),
+    (["Nursery", "Undo waking Darwin"], 1),
+    (["Compost Darwin", "Compost"], 1),
+    (["Sow wild seed instead", "Rest Dido"], 1),
+  ]
+  for (presses, others) in moves {
+    click_all(tab, presses)
+    expect_all_in_sight(tab, others, width, height)
+  }
+
+  // The warning stays until a save works.
+  wait(20s)
+  expect tab.is_visible(save_warning)
+  tab.set_storage_full(false)
+  tab.click("Rest Mabel")
+  expect not tab.is_visible(save_warning)
+}
