@@ -18,7 +18,7 @@ var this_tab = Random.below(1_000_000_000)
 
 // Only this area outlasts a killed browser. What a kill took comes back a moment after the page
 // opens, as an outside change.
-live saved = storage.slot<Save?>("flytrap-garden", none, area: :unsent, on.outside_change: resume())
+live saved = storage.slot<Save?>("flytrap-garden", none, area: :unsent, shows_notice: false, on.outside_change: resume())
 live has_save = @saved.value is not none or @saved.is_unreadable
 
 // Where the page used to save. It's never written, and only counts until there's a save above.
@@ -78,6 +78,17 @@ fn restore(take sill: Garden) -> Garden {
 }
 
 fn save() { @saved.set(Save { garden: @garden, tab: @this_tab }) }
+
+pub live has_save_failed = @saved.has_failed
+
+// This is a toast so that it stacks with the others, above the undo button. Stet's own notice would
+// lie over them.
+task warn_of_failed_save {
+  run while @has_save_failed
+
+  warning = "Your changes couldn't be saved on this device."
+  _ = await toasts.show_with_button(warning, "OK", kind: :error, duration: 0s)
+}
 
 fn save_and_offer_undo() {
   clear_message()

@@ -293,3 +293,15 @@ test "whatever move is made while saves fail, nothing that floats over the page 
   tab.click("Rest Mabel")
   expect not tab.is_visible(save_warning)
 }
+
+test "the last sleeper's buttons can be scrolled clear of the warning" {
+  set_time_limit(1m)
+  tab = open_tab("/")
+  tab.resize(320, 640)
+  tab.set_storage_full(true)
+  click_all(tab, ["Nursery", "Rest Darwin"])
+  wait(6s)
+  tab.scroll_by("Wake Darwin", 0.0, 5000.0)
+  expect not tab.bounding_box(css(".toast", showing: save_warning))
+    .overlaps(tab.bounding_box("Wake Darwin"))
+}
