@@ -10,5 +10,5 @@
   .timeline { order: 1; flex-basis: 100%; padding: 0 0.5rem }
   .day-bar { gap: 0.5rem 0 }
   .day-bar button { padding-inline: 0.5rem; font-size: 0.85rem }
-  .play { flex: 1; min-width: 0 }
+  .play { flex: 1; min-width: 0; white-space: normal; line-height: 1.1 }
 }

@@ -12,3 +12,12 @@ h2 { font-size: 1.6rem; font-style: italic }
   /* "Rain snaps" takes two lines, or it would push the energy out of sight. */
   .evening :global(th) { font-size: 0.65rem; white-space: normal; vertical-align: bottom }
 }
+
+/* Here each name has a line to itself, which leaves the whole width to the figures. */
+@media (max-width: 28rem) {
+  .evening :global(table) { display: grid; grid-template-columns: repeat(7, auto) }
+  .evening :global(:is(thead, tbody, tr)) { display: grid; grid-column: 1 / -1; grid-template-columns: subgrid }
+  .evening :global(:is(th, td)) { height: auto; padding: 0 0.1rem 0.3rem; align-content: end }
+  .evening :global(tr > :first-child) { grid-column: 1 / -1; padding-block: 0.3rem 0 }
+  .evening :global(tr > :first-child:not(:only-child)) { border: none; box-shadow: none }
+}

@@ -3,7 +3,7 @@ import json
 import test_tabs { BrowserTab, css, open_blank_tab }
 import ../rules/garden { Evening, Garden, Outcome }
 import ../rules/genes { Genes }
-import ../rules/plant { Tally }
+import ../rules/plant { Seedling, Tally }
 import ../rules/shows { Verdict }
 import ./frame { click_all }
 
@@ -35,8 +35,8 @@ test "at 320 pixels the report shows every figure, and the nursery's cards keep 
 
 // From 320 pixels up, with both sides of each width at which the styles change.
 const widths = [
-  320, 330, 340, 350, 359, 360, 361, 375, 390, 412, 430, 448, 449, 480, 481, 540, 608, 609, 640,
-  641, 700, 800, 801, 992, 993, 1248, 1249, 1440,
+  320, 330, 340, 352, 353, 360, 375, 384, 385, 390, 412, 430, 448, 449, 480, 481, 540, 608, 609,
+  640, 641, 700, 800, 801, 992, 993, 1248, 1249, 1440,
 ]
 
 // No name is longer, until there have been 60,000 seedlings.
@@ -72,7 +72,7 @@ test "the widest report shows whole at every width" {
   founder = Garden(1).pots[0].plant?.seedling else panic("the first pot is empty")
   verdict = Verdict {
     season: :summer,
-    entrant: plant.Seedling { ..founder, name: long_name },
+    entrant: Seedling { ..founder, name: long_name },
     score: -100,
   }
 
@@ -115,6 +115,16 @@ test "the fullest cards keep their words inside at every width" {
 
 fn genes_in(sill: Garden, number: Int) -> Text {
   json.encode(sill.pots[number].plant?.seedling.genes else panic("that pot is empty"))
+}
+
+test "the button that names two parents keeps them inside at every width" {
+  set_time_limit(2m)
+  tab = open_narrow(
+    json.encode(Garden(1)).replace("Audrey", long_name).replace("Mabel", "Linnaeus 888")
+  )
+  click_all(tab, ["Nursery", "Pick {long_name}", "Pick Linnaeus 888"])
+  expect tab.is_visible("Cross {long_name} and Linnaeus 888")
+  expect_whole(tab, ".specimen, .sowing")
 }
 
 test "the sill's buttons and cards keep their words inside at every width" {

@@ -15,6 +15,7 @@ h2 { font-size: 1.3rem }
 
 .moves { display: flex; flex-wrap: wrap; gap: 0.3rem }
 .moves button { flex: 1 1 auto; padding-inline: 0.4rem }
+.bench button { white-space: normal }
 /* These can still be pressed, and then say why the move is refused. */
 .refused { opacity: 0.5 }
 .fate { display: grid; gap: 0.4rem; margin-top: 0.9rem; outline: none }
@@ -32,3 +33,4 @@ h2 { font-size: 1.3rem }
 @media (max-width: 78rem) { .bench { --across: 4 } .gap { display: none } }
 @media (max-width: 50rem) { .bench { --across: 3 } .sowing { grid-column: 1 / -1 } }
 @media (max-width: 38rem) { .bench { --across: 2 } }
+@media (max-width: 22rem) { .bench { --across: 1 } }

@@ -9,9 +9,9 @@ header { display: flex; flex-wrap: wrap; align-items: baseline; justify-content:
 .drowsy { font-size: 0.8rem; color: var(--rain) }
 .starving { color: var(--cost); font-weight: 600 }
 
-.lures { display: grid; grid-template-columns: repeat(4, 1fr); gap: 0.25rem; margin-top: auto }
+.lures { display: grid; grid-template-columns: repeat(4, minmax(0, 1fr)); gap: 0.25rem; margin-top: auto }
 .lures button { display: grid; place-items: center; height: 2.4rem; padding: 0; border-radius: 8px; background: var(--muted) }
-.lures button :global(svg) { width: 1.8rem; height: 1.8rem }
+.lures button :global(svg) { width: min(1.8rem, 100%); height: 1.8rem }
 .lures button:hover { box-shadow: inset 0 0 0 1px var(--primary-text) }
 .lures button[aria-pressed="true"] { background: light-dark(#fdf0b8, #57502a); box-shadow: inset 0 0 0 2px #c9961a }
 .umbrella[aria-pressed="true"] { background: #2f7792; border-color: #2f7792; color: #fff }
