@@ -63,7 +63,11 @@ task leave_message_behind {
 }
 
 view Page() {
-  <div class="page" class.unsaved={game.has_save_failed} on.keydown={if @screen == :sill { keys.press(event) }}>
+  <div
+    class="page"
+    class.unsaved={game.has_save_failed}
+    on.keydown={if @screen == :sill { keys.press(event) }}
+  >
     <traps.Paints/>
     <header class="masthead">
       <h1>"The Flytrap Counts"</h1>

@@ -18,7 +18,14 @@ var this_tab = Random.below(1_000_000_000)
 
 // Only this area outlasts a killed browser. What a kill took comes back a moment after the page
 // opens, as an outside change.
-live saved = storage.slot<Save?>("flytrap-garden", none, area: :unsent, shows_notice: false, on.outside_change: resume())
+live saved = storage.slot<Save?>(
+  "flytrap-garden",
+  none,
+  area: :unsent,
+  shows_notice: false,
+  on.outside_change: resume(),
+)
+
 live has_save = @saved.value is not none or @saved.is_unreadable
 
 // Where the page used to save. It's never written, and only counts until there's a save above.
