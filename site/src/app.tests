@@ -1,4 +1,5 @@
 import test_tabs { css, open_blank_tab, open_tab, wait }
+import ./helpers { stored_save }
 
 with test_tabs
 
@@ -106,13 +107,13 @@ test "a touch that's canceled makes no move, wherever it began" {
   tab.resize(390, 4000)
   tab.visit("/")
   tab.click(each("Sill", "Nursery", "Field guide"))
-  (shown, saved) = (tab.screen(), tab.stored(:unsent, "flytrap-garden"))
+  (shown, saved) = (tab.screen(), stored_save(tab))
   for box in tab.bounding_boxes(css("button, input, [data-hair], [data-leaf]")) {
     tab.finger_down(css("html"), box.x + box.width / 2.0, box.y + box.height / 2.0)
     tab.cancel_touch()
   }
 
-  expect tab.stored(:unsent, "flytrap-garden") == saved and tab.screen() == shown
+  expect stored_save(tab) == saved and tab.screen() == shown
 }
 
 test "nothing that's clicked at random breaks the page" {

@@ -2,27 +2,20 @@ import json
 import test_tabs { BrowserTab, css, open_blank_tab, open_tab, wait }
 import ./rules/dice { Dice }
 import ./rules/seasons { day_length }
+import ./helpers { charge, click_all, open_save, open_with, save_key, stored_save }
+import ./rules/helpers as rules { play_day }
 
 with test_tabs
-
-fn open_with(saved_text: Str) -> BrowserTab {
-  tab = open_tab("/")
-  tab.store(:unsent, "flytrap-garden", saved_text, is_heard: false)
-  tab.reload()
-  tab
-}
 
 // The page used to save in :local, from where a killed browser could lose it.
 fn open_with_old(saved_text: Str) -> BrowserTab {
   tab = open_blank_tab()
-  tab.store(:local, "flytrap-garden", saved_text)
+  tab.store(:local, save_key, saved_text)
   tab.visit("/")
   tab
 }
 
-fn saved_in(tab: BrowserTab) -> Garden {
-  json.decode<Save>(tab.stored(:unsent, "flytrap-garden") else "").garden
-}
+fn saved_in(tab: BrowserTab) -> Garden { json.decode<Save>(stored_save(tab) else "").garden }
 
 test "a reload doesn't give back a snap, or lose a lure or an umbrella" {
   tab = open_tab("/")
@@ -51,7 +44,7 @@ test "a reload doesn't undo a cross, or bring back a report that has been read" 
   set_time_limit(1m)
   tab = open_tab("/")
   tab.click("Nursery")
-  for label in ["Pick Audrey", "Pick Mabel", "Cross Audrey and Mabel"] { tab.click(label) }
+  click_all(tab, ["Pick Audrey", "Pick Mabel", "Cross Audrey and Mabel"])
   tab.reload()
   expect tab.texts(css(".energy")) == ["40 energy", "60 energy", "40 energy"]
   expect saved_in(tab).tray.seedlings.size == 6
@@ -95,7 +88,7 @@ fn just_before_a_snap() -> Garden {
 }
 
 test "a reload doesn't give back a snap that an insect or the rain has only just used" {
-  tab = open_with(json.encode(Save { garden: just_before_a_snap() }))
+  tab = open_with(just_before_a_snap())
   tab.set_frame_rate(10)
   tab.click("Resume")
   wait(700ms)
@@ -117,7 +110,7 @@ test "a day is still saved each second while night waits for a trap" {
     played.advance()
   }
 
-  tab = open_with(json.encode(Save { garden: played }))
+  tab = open_with(played)
   tab.set_frame_rate(10)
   tab.click("Resume")
   wait(4300ms)
@@ -143,7 +136,7 @@ test "two tabs share one sill, and only the one that was last played in runs the
 test "a tab keeps its sill when the save is removed, and saves it at the next move" {
   tab = open_tab("/")
   tab.click("Honey for Darwin")
-  tab.store(:unsent, "flytrap-garden", none)
+  tab.store(:unsent, save_key, none)
   tab.click("Moss for Audrey")
   expect saved_in(tab).pots.map(it => it.lure) == [:moss, :honey, none, none]
 }
@@ -152,9 +145,9 @@ test "a save that's damaged, or has been given extra snaps, starts a new game" {
   var played = Garden(1)
   played.set_lure(0, :moss)
   text = json.encode(Save { garden: played })
-  expect open_with(text).is_visible("Moss draws spiders")
+  expect open_save(text).is_visible("Moss draws spiders")
   for bad in [text.first_bytes(200), text.replace(`"snaps_left":4`, `"snaps_left":9`)] {
-    tab = open_with(bad)
+    tab = open_save(bad)
     expect tab.is_visible("Middle leaf, 4 snaps left") and not tab.is_visible("Moss draws spiders")
   }
 }
@@ -162,15 +155,14 @@ test "a save that's damaged, or has been given extra snaps, starts a new game" {
 test "a day on the page ends just as the rules say, whether it's watched or skipped" {
   var played = Garden(3)
   played.set_lure(0, :moss)
-  tab = open_with(json.encode(Save { garden: played }))
+  tab = open_with(played)
   tab.set_frame_rate(5)
   tab.click("Open the window")
   wait(3s)
   tab.reload()
   tab.click("Skip to night")
 
-  played.open_window()
-  played.run_until_night()
+  _ = play_day(edit played)
   expect saved_in(tab) == played
 }
 
@@ -207,7 +199,7 @@ test "a sill where everything has died can start again from wild seed" {
     played.run_until_night()
   }
 
-  tab = open_with(json.encode(Save { garden: played }))
+  tab = open_with(played)
   tab.click("Back to the sill")
   expect tab.has_text(css(".advice"), "The sill is bare.")
   tab.click("Open the window")
@@ -246,16 +238,12 @@ test "a morning never comes back with more charge, or with a trap closed again" 
   }
 
   wait(1s * dice.between(0, 6))
-  (charge, closed) = (charge_in(tab), closed_in(tab))
+  (held, closed) = (charge(tab), closed_in(tab))
   (energies, scars) = (tab.texts(css(".energy")), tab.count(css(".scene .scar")))
   back = if is_reloaded { tab } else { other }
   if is_reloaded { back.reload() } else { back.show() }
-  expect charge_in(back) <= charge and closed_in(back) <= closed
+  expect charge(back) <= held and closed_in(back) <= closed
   expect back.texts(css(".energy")) == energies and back.count(css(".scene .scar")) == scars
-}
-
-fn charge_in(tab: BrowserTab) -> F64 {
-  tab.texts(css(".charge"))[0].cut(' ').0.to_float() else panic("the charge isn't a number")
 }
 
 fn closed_in(tab: BrowserTab) -> Int { tab.count(css(".scene .trap:not(.open)")) }
@@ -263,7 +251,7 @@ fn closed_in(tab: BrowserTab) -> Int { tab.count(css(".scene .trap:not(.open)"))
 const unreadable_warning = "The sill that's saved in this browser can't be read. Your next move will replace it with this one."
 
 test "a player whose save can't be read is told so" {
-  expect open_with(json.encode(Save { garden: Garden(1) }).first_bytes(200))
+  expect open_save(json.encode(Save { garden: Garden(1) }).first_bytes(200))
     .is_visible(unreadable_warning)
 }
 
@@ -280,20 +268,20 @@ test "a save that can't be read is only replaced by a move that's made after a w
 
   // It's there when the page opens, or another tab writes it in the middle of a day.
   is_there_first = each(false, true)
-  tab = open_with(if is_there_first { bad } else { good })
+  tab = open_save(if is_there_first { bad } else { good })
   tab.set_frame_rate(4)
   if not is_there_first {
     tab.click("Open the window")
     expect not tab.is_visible(unreadable_warning)
-    tab.store(:unsent, "flytrap-garden", bad)
+    tab.store(:unsent, save_key, bad)
   }
 
   wait(3s)
-  expect tab.stored(:unsent, "flytrap-garden") == bad
+  expect stored_save(tab) == bad
   expect tab.is_visible(unreadable_warning)
   tab.click("Honey for Darwin")
   expect saved_in(tab).pots[1].lure == :honey and not tab.is_visible(unreadable_warning)
-  expect tab.stored(:unsent, "flytrap-garden.unread") == bad
+  expect tab.stored(:unsent, "{save_key}.unread") == bad
 }
 
 // The game wrote these before it had a cold frame. Don't write them afresh.
@@ -364,22 +352,22 @@ test "a save in the old place opens as it was, and never comes back over a later
   wait(2s)
   tab.click("Nursery")
   expect tab.texts(css(".cold-frame h3")) == ["Audrey", "Mabel"]
-  for label in ["Field guide", "Start a new sill", "Start over"] { tab.click(label) }
+  click_all(tab, ["Field guide", "Start a new sill", "Start over"])
   tab.reload()
   expect tab.texts(css(".name")) == ["Audrey", "Darwin", "Mabel"]
 
   // Not even over one that can't be read, since it would give back every snap used since.
-  tab.store(:unsent, "flytrap-garden", "damaged")
+  tab.store(:unsent, save_key, "damaged")
   tab.reload()
   wait(2s)
   expect tab.is_visible(unreadable_warning) and not tab.is_visible("Honey draws flies")
-  expect tab.stored(:unsent, "flytrap-garden") == "damaged"
+  expect stored_save(tab) == "damaged"
 }
 
 test "a save in the old place opens even if there's no room to copy it" {
   set_time_limit(1m)
   tab = open_blank_tab()
-  tab.store(:local, "flytrap-garden", old_honey_and_sleeper())
+  tab.store(:local, save_key, old_honey_and_sleeper())
   tab.set_storage_full(true)
   tab.set_frame_rate(4)
   tab.visit("/")
@@ -394,10 +382,10 @@ test "a save in the old place that can't be read is told of until the next move,
   tab = open_with_old(bad)
   tab.set_frame_rate(4)
   wait(3s)
-  expect tab.is_visible(unreadable_warning) and tab.stored(:unsent, "flytrap-garden") is none
+  expect tab.is_visible(unreadable_warning) and stored_save(tab) is none
   tab.click("Moss for Audrey")
   expect not tab.is_visible(unreadable_warning)
   tab.reload()
   expect tab.is_visible("Moss draws spiders") and not tab.is_visible(unreadable_warning)
-  expect tab.stored(:local, "flytrap-garden") == bad
+  expect tab.stored(:local, save_key) == bad
 }

@@ -3,6 +3,7 @@ import ./garden { Garden, PotNumber }
 import ./pot { Lure }
 import ./seasons { Season }
 import ./trial
+import ./helpers { play_day }
 
 fn pots_best_first(sill: Garden, season: Season) -> List<PotNumber> {
   [0, 1, 2, 3]
@@ -27,11 +28,9 @@ fn breed(edit sill: Garden, season: Season) {
   sill.pot_seedling(best.id, ranked[3], :compost)
 }
 
-fn play_day(edit sill: Garden) {
+fn set_out_lures(edit sill: Garden) {
   lure = Lure.all.first_where(it => it.draws == sill.season().quarry)
   for number in 0..4 { sill.set_lure(number, lure) }
-  sill.open_window()
-  sill.run_until_night()
 }
 
 // Breeds for each of these shows in turn, until it has that gold.
@@ -41,7 +40,8 @@ fn wins(seed: Int, wanted: [Season], years: Int) -> Bool {
     while sill.records[Int(season)]?.medal() != :gold {
       if seasons.year_of(sill.day) > years { return false }
       breed(edit sill, season)
-      play_day(edit sill)
+      set_out_lures(edit sill)
+      _ = play_day(edit sill)
     }
   }
 
@@ -76,8 +76,8 @@ test "a show's record is its best result so far" {
   var sill = Garden(each(0, 1)), best = [-100; 3]
   for _ in 0..24 {
     breed(edit sill, sill.season())
-    play_day(edit sill)
-    verdict = sill.evening?.verdict else continue
+    set_out_lures(edit sill)
+    verdict = play_day(edit sill).verdict else continue
     at = Int(verdict.season)
     best[at] = max(best[at], verdict.score)
     expect sill.records[at]?.score == best[at]

@@ -2,12 +2,7 @@ import ./garden { Garden, PotNumber, Refusal }
 import ./pot { Pot }
 import ./ticks { per_second }
 import ./trap
-
-fn pass_day(edit sill: Garden) -> garden.Evening {
-  sill.open_window()
-  sill.run_until_night()
-  sill.evening else panic("the day had no evening")
-}
+import ./helpers { play_day }
 
 fn potted(sill: Garden, number: PotNumber) -> Plant {
   sill.pots[number].plant else panic("that pot is empty")
@@ -57,7 +52,7 @@ test "a sleeper grows no leaf, and is drowsy until it has had a night on the sil
 
   sill.rest(0)
   expect asleep(sill) == "Audrey 40 404"
-  _ = pass_day(edit sill)
+  _ = play_day(edit sill)
   expect asleep(sill) == "Audrey 39 404"
   sill.wake(1, 0)
   expect sill.cross(0, 1) fails Refusal.drowsy
@@ -66,7 +61,7 @@ test "a sleeper grows no leaf, and is drowsy until it has had a night on the sil
   sill.wake(1, 3)
   expect sill.cross(3, 1) fails Refusal.drowsy
   sill.sow_wild()
-  _ = pass_day(edit sill)
+  _ = play_day(edit sill)
   expect not potted(sill, 3).is_drowsy
 }
 
@@ -79,20 +74,20 @@ test "a plant that's rested in debt dies that night" {
 
   sill.rest(1)
   expect asleep(sill) == "Darwin -12 000"
-  expect pass_day(edit sill).naps == [Nap { id: 2, name: "Darwin", energy: -13 }]
+  expect play_day(edit sill).naps == [Nap { id: 2, name: "Darwin", energy: -13 }]
   expect asleep(sill) == ""
 }
 
 test "a sleeper isn't entered in a show, and one that's woken that morning is" {
   var sill = Garden(1)
   sill.rest(0)
-  for _ in 0..3 { _ = pass_day(edit sill) }
+  for _ in 0..3 { _ = play_day(edit sill) }
   expect asleep(sill) == "Audrey 57 444"
   var woken = copy sill
-  expect pass_day(edit sill).verdict?.entrant.name != "Audrey"
+  expect play_day(edit sill).verdict?.entrant.name != "Audrey"
   expect asleep(sill) == "Audrey 56 444"
   woken.wake(1, 3)
-  expect pass_day(edit woken).verdict is some(it) and (it.entrant.name, it.score) == ("Audrey", 41)
+  expect play_day(edit woken).verdict is some(it) and (it.entrant.name, it.score) == ("Audrey", 41)
 }
 
 test "a plant that a sleeper is woken over takes its place, at rest" {
@@ -132,11 +127,11 @@ test "a seedling that's put straight in outlasts a sowing, and dies on the 25th 
   expect sill.rest_seedling(5) fails Refusal.no_seedling
   for night in 1..=25 {
     expect asleep(sill) == "Dido {26 - night} 444"
-    expect pass_day(edit sill).naps == [Nap { id: 5, name: "Dido", energy: 25 - night }]
+    expect play_day(edit sill).naps == [Nap { id: 5, name: "Dido", energy: 25 - night }]
     sill.sow_wild()
   }
 
-  expect sill.frame == ColdFrame() and pass_day(edit sill).naps.is_empty()
+  expect sill.frame == ColdFrame() and play_day(edit sill).naps.is_empty()
 }
 
 test "a full frame takes no more, though a sleeper can change places with a plant" {
@@ -155,7 +150,7 @@ test "a full frame takes no more, though a sleeper can change places with a plan
   sill.rest(1)
   expect sill.pots[1] == Pot {}
 
-  _ = pass_day(edit sill)
+  _ = play_day(edit sill)
   sill.sow_wild()
   expect sill.rest_seedling(10) fails Refusal.frame_full
   expect sill.pot_seedling(10, 0, :frame) fails Refusal.frame_full

@@ -1,12 +1,7 @@
 import json
 import ./ticks { per_second }
 import ./trap
-
-fn play_day(edit garden: Garden) -> List<Outcome> {
-  garden.open_window()
-  garden.run_until_night()
-  garden.evening?.outcomes else panic("the day had no evening")
-}
+import ./helpers { play_day }
 
 test "nothing comes in until the window is opened" {
   var garden = Garden(1)
@@ -46,7 +41,9 @@ test "rain never snaps a trap that's under an umbrella" {
   for seed in 0..10 {
     var garden = Garden(u32(seed))
     _ = garden.toggle_umbrella(0)
-    for number, outcome in play_day(edit garden) { rain_snaps[number] += outcome.tally.rain_snaps }
+    for number, outcome in play_day(edit garden).outcomes {
+      rain_snaps[number] += outcome.tally.rain_snaps
+    }
   }
 
   expect rain_snaps[0] == 0 and rain_snaps[1] > 0 and rain_snaps[2] > 0
@@ -56,7 +53,7 @@ test "the evening's figures add up" {
   for seed in 0..10 {
     var garden = Garden(u32(seed))
     garden.set_lure(0, :moss)
-    for outcome in play_day(edit garden) {
+    for outcome in play_day(edit garden).outcomes {
       expect outcome.energy == 60 + outcome.tally.food - outcome.spent - outcome.overnight
     }
 
@@ -73,7 +70,7 @@ test "a plant that's tickled out of all its energy starves in the night" {
   }
 
   for _ in 0..10 * per_second { garden.advance() }
-  expect play_day(edit garden)[0].energy < 0
+  expect play_day(edit garden).outcomes[0].energy < 0
   expect garden.pots[0] == Pot {} and garden.pots[1].plant is not none
 }
 

@@ -2,6 +2,8 @@ import json
 import test_tabs { css, open_blank_tab, open_tab }
 import ../rules/garden { Garden }
 import ../rules/plant { Tally }
+import ../helpers { open_save, open_with, save_of }
+import ../rules/helpers as rules { play_day }
 
 with test_tabs
 
@@ -30,11 +32,9 @@ test "each figure is in its own column, and new leaves and deaths are told" {
     ],
   }
 
-  tab = open_blank_tab()
   with_report =
     json.encode(Garden(1)).replace(`"day":1`, `"day":2,"evening":` + json.encode(evening))
-  tab.store(:local, "flytrap-garden", `{"garden":` + with_report + "}")
-  tab.visit("/")
+  tab = open_save(save_of(with_report))
   expect tab.texts(css("th"))
     == ["Plant", "Meals", "Snaps", "Rain snaps", "Food", "Spent", "Overnight", "Energy"]
   expect tab.texts(css("td")).join(" ") == "Audrey 3 7 2 +56 -43 -23 50 Darwin 0 1 0 0 -6 -3 0"
@@ -50,11 +50,6 @@ test "every column is in sight on a phone" {
   tab.click("Skip to night")
   (last, text) = (tab.bounding_box(css("th:last-child")), tab.bounding_box(css(".small-print")))
   expect last.x + last.width <= text.x + text.width + 1.0
-}
-
-fn pass_day(edit sill: Garden) {
-  sill.open_window()
-  sill.run_until_night()
 }
 
 test "the report counts the sleepers, and names one from 3 energy down until it dies" {
@@ -73,12 +68,10 @@ test "the report counts the sleepers, and names one from 3 energy down until it 
   sill.rest_seedling(5)
   for number in 0..3 { sill.rest(number) }
   for id in [2, 3] { sill.compost(id) }
-  for _ in 1..night { pass_day(edit sill) }
+  for _ in 1..night { _ = play_day(edit sill) }
   sill.dismiss_evening()
 
-  tab = open_blank_tab()
-  tab.store(:local, "flytrap-garden", `{"garden":` + json.encode(sill) + "}")
-  tab.visit("/")
+  tab = open_with(sill)
   tab.click("Open the window")
   tab.click("Skip to night")
   expect tab.texts(css(".night-news li")).join("|") == news.join("|")

@@ -4,21 +4,10 @@ import test_tabs { BrowserTab, css, open_blank_tab, open_tab, wait }
 import ../rules/garden { Garden, PotNumber }
 import ../rules/genes { Genes }
 import ../rules/trial
+import ../helpers { click_all, condition, open_with, skip_day, sleepers, stored_save }
+import ../rules/helpers as rules { play_day }
 
 with test_tabs
-
-pub fn click_all(tab: BrowserTab, labels: [Str]) {
-  for label in labels { tab.click(label) }
-}
-
-pub fn sleepers(tab: BrowserTab) -> List<Text> { tab.texts(css(".cold-frame h3")) }
-
-// Each sleeper's energy, and then its snaps.
-pub fn condition(tab: BrowserTab) -> List<Text> { tab.texts(css(".condition dd")) }
-
-pub fn pass_day(tab: BrowserTab) {
-  click_all(tab, ["Sill", "Open the window", "Skip to night", "Go to the nursery"])
-}
 
 test "a plant that's rested while it's closing wakes open, and can be crossed that morning" {
   set_time_limit(1m)
@@ -56,7 +45,7 @@ test "a plant that slept in the frame is drowsy until it has had a night on the 
 
   click_all(tab, ["Nursery", "Rest Audrey"])
   expect condition(tab) == ["40", "4 · 0 · 4"]
-  pass_day(tab)
+  skip_day(tab)
   expect condition(tab) == ["39", "4 · 0 · 4"]
   expect tab.texts(css(".cold-frame .drowsy")) == ["Drowsy: can't flower today"]
   click_all(tab, ["Wake Audrey", "Use empty pot 1"])
@@ -66,7 +55,7 @@ test "a plant that slept in the frame is drowsy until it has had a night on the 
   click_all(tab, ["Sow wild seed instead", "Sill"])
   expect tab.texts(css("[data-card='0'] .drowsy")) == ["Drowsy: can't flower today"]
   tab.click("Umbrella for Audrey")
-  pass_day(tab)
+  skip_day(tab)
   expect tab.count(css("[data-plant='1']")) == 1 and tab.count(css(".drowsy")) == 0
 }
 
@@ -153,13 +142,13 @@ test "a plant that's potted over can go to the frame, which is shut while the wi
   expect tab.texts(css(".energy"))[2] == "25 energy"
 
   click_all(tab, ["Open the window", "Nursery"])
-  saved = tab.stored(:unsent, "flytrap-garden")
+  saved = stored_save(tab)
   for label in ["Rest Audrey", "Wake Mabel", "Compost Mabel", "Rest Basil"] {
     wait(6s)
     expect tab.count(css(".toast")) == 0
     tab.click(label)
     expect tab.has_text(css(".toast"), "The cold frame stays shut until the morning.")
-    expect tab.count(css("dialog[open]")) == 0 and tab.stored(:unsent, "flytrap-garden") == saved
+    expect tab.count(css("dialog[open]")) == 0 and stored_save(tab) == saved
   }
 
   tab.click("Sill")
@@ -194,16 +183,9 @@ const wake_audrey = "Audrey would score 41 at tonight's show, but is asleep in t
 fn open_on(day: Int, rested: [PotNumber]) -> BrowserTab {
   var sill = Garden(1)
   for number in rested { sill.rest(number) }
-  while sill.day < day {
-    sill.open_window()
-    sill.run_until_night()
-  }
-
+  while sill.day < day { _ = play_day(edit sill) }
   sill.dismiss_evening()
-  tab = open_blank_tab()
-  tab.store(:local, "flytrap-garden", `{"garden":` + json.encode(sill) + "}")
-  tab.visit("/")
-  tab
+  open_with(sill)
 }
 
 test "the advice names a sleeper that would win the show, which is only entered if it's woken" {
@@ -246,7 +228,7 @@ test "the advice warns that a sleeper with 2 energy would starve before the judg
 
   click_all(tab, ["Nursery", "Rest Audrey"])
   expect condition(tab)[0] == "5"
-  for _ in 0..3 { pass_day(tab) }
+  for _ in 0..3 { skip_day(tab) }
   tab.click("Sill")
   expect advice(tab)
     == "Audrey would score 41 at tonight's show, but is asleep in the cold frame with only 2 energy. If you wake it, it must eat before night, or it will starve before the judging."

@@ -1,15 +1,11 @@
 import json
 import test_tabs { BrowserTab, css, open_blank_tab, open_tab, wait }
 import ../rules/garden { Garden }
+import ../helpers { charge, open_with }
 
 with test_tabs
 
 fn caption(tab: BrowserTab) -> Text { tab.texts(css(".caption")).join("|") }
-
-fn charge(tab: BrowserTab) -> F64 {
-  (number, _) = tab.texts(css(".charge"))[0].cut(' ')
-  number.to_float() else panic("the charge isn't a number")
-}
 
 test "one tickle gives a charge that halves in the plant's memory, and costs nothing" {
   tab = open_tab("/")
@@ -86,15 +82,12 @@ fn open_before_a_visit() -> BrowserTab {
     var sill = Garden(u32(seed))
     sill.set_lure(0, :moss)
     sill.open_window()
-    saved_text = `{"garden":` + json.encode(sill) + "}"
+    at_dawn = copy sill
     for _ in 0..40 { sill.advance() }
     audrey = sill.pots[0].plant else panic("the first pot is empty")
-    if audrey.leaves.map(it => it.visitor?.insect) != [:spider, none, none] { continue }
-
-    tab = open_blank_tab()
-    tab.store(:local, "flytrap-garden", saved_text)
-    tab.visit("/")
-    return tab
+    if audrey.leaves.map(it => it.visitor?.insect) == [:spider, none, none] {
+      return open_with(at_dawn)
+    }
   }
 
   panic("no seed brings a spider that soon")
@@ -151,9 +144,7 @@ fn visits_in(sill: Garden) -> List<Bool> {
 }
 
 test "the lens stays on a long memory while it waits for the second tickle" {
-  tab = open_blank_tab()
-  tab.store(:local, "flytrap-garden", `{"garden":` + json.encode(partway_through_a_tickle()) + "}")
-  tab.visit("/")
+  tab = open_with(partway_through_a_tickle())
   tab.click("Resume")
   expect caption(tab) == "One more touch now will snap it."
   wait(500ms)

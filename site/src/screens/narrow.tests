@@ -5,15 +5,15 @@ import ../rules/garden { Evening, Garden, Outcome }
 import ../rules/genes { Genes }
 import ../rules/plant { Seedling, Tally }
 import ../rules/shows { Verdict }
-import ./frame { click_all }
+import ../helpers { click_all, load_save, save_of }
+import ../rules/helpers as rules { play_day }
 
 with test_tabs
 
 fn open_narrow(sill_text: Str) -> BrowserTab {
   tab = open_blank_tab()
   tab.resize(320, 640)
-  tab.store(:local, "flytrap-garden", `{"garden":` + sill_text + "}")
-  tab.visit("/")
+  load_save(tab, save_of(sill_text))
   tab
 }
 
@@ -86,8 +86,7 @@ test "the fullest cards keep their words inside at every width" {
   set_time_limit(5m)
   var sill = Garden(1)
   sill.rest(2)
-  sill.open_window()
-  sill.run_until_night()
+  _ = play_day(edit sill)
   sill.dismiss_evening()
   sill.sow_wild()
   sill.rest_seedling(5)

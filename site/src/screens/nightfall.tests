@@ -3,7 +3,7 @@ import json
 import test_tabs { BoundingBox, BrowserTab, becomes_true, css, open_blank_tab, open_tab, wait }
 import ../rules/garden { Garden }
 import ../rules/ticks { per_second }
-import ./frame { click_all }
+import ../helpers { click_all, load_save, save_of, stored_save }
 
 with test_tabs
 
@@ -28,7 +28,7 @@ test "a click that's 0.2 seconds too late for Tickle leaves the show's result to
   click_all(tab, ["Darwin", "Open the window", "Faster"])
   tickle = tab.bounding_box("Tickle")
   expect becomes_true(1m, () => has_report(tab))
-  saved = tab.stored(:unsent, "flytrap-garden")
+  saved = stored_save(tab)
   wait(200ms)
   (x, y) = from_report(tab, tickle)
   tab.point_at(report(), x, y)
@@ -36,7 +36,7 @@ test "a click that's 0.2 seconds too late for Tickle leaves the show's result to
   tab.pointer_up()
   wait(2s)
   expect has_report(tab) and tab.has_text(css(".result"), "at the Spring Show")
-  expect tab.stored(:unsent, "flytrap-garden") == saved
+  expect stored_save(tab) == saved
   tab.click("Back to the sill")
   expect not has_report(tab)
 }
@@ -59,7 +59,7 @@ fn dusk() -> Text {
     if ticks > per_second { sill.advance() }
   }
 
-  `{"garden":` + json.encode(sill) + "}"
+  save_of(json.encode(sill))
 }
 
 // A click or a tap is on the button that has this label, or `outside`.
@@ -74,8 +74,7 @@ fn open_at_dusk(is_phone: Bool) -> BrowserTab {
     tab.resize(390, 844)
   }
 
-  tab.store(:local, "flytrap-garden", dusk())
-  tab.visit("/")
+  load_save(tab, dusk())
   tab.set_frame_rate(5)
   tab.click("Resume")
   tab.focus("Tickle")
@@ -119,7 +118,7 @@ fn finish(tab: BrowserTab, press: Press, after: Duration = 0s) {
 
 // All that a press could change.
 fn state_of(tab: BrowserTab) -> (Text, Text?, Bool) {
-  (tab.screen(), tab.stored(:unsent, "flytrap-garden"), tab.count(css("button.primary:focus")) == 1)
+  (tab.screen(), stored_save(tab), tab.count(css("button.primary:focus")) == 1)
 }
 
 const presses: List<Press> = [
@@ -177,10 +176,10 @@ test "nor does a press that began before night fell" {
   wait_for_night(tab)
 
   // Enter tickled in time, so a charge goes on fading behind the report.
-  saved = tab.stored(:unsent, "flytrap-garden")
+  saved = stored_save(tab)
   finish(tab, press, after: 1500ms)
   expect has_report(tab) and tab.is_focused("Back to the sill")
-  expect tab.stored(:unsent, "flytrap-garden") == saved
+  expect stored_save(tab) == saved
 }
 
 // The page hears of it only as the dialog's cancel event.

@@ -1,7 +1,7 @@
-import json
 import test_tabs { BrowserTab, css, open_blank_tab, open_tab }
 import ../rules/garden { Garden }
 import ../rules/genes { Genes }
+import ../helpers { open_with }
 
 with test_tabs
 
@@ -103,9 +103,7 @@ fn before_a_lucky_sowing() -> Garden {
 }
 
 test "a card names the medal that its score would win" {
-  tab = open_blank_tab()
-  tab.store(:local, "flytrap-garden", `{"garden":` + json.encode(before_a_lucky_sowing()) + "}")
-  tab.visit("/")
+  tab = open_with(before_a_lucky_sowing())
   tab.click("Nursery")
   expect tab.count(css(".medal")) == 0
   tab.click("Sow wild seed instead")

@@ -2,6 +2,7 @@ import json
 import test_tabs { css, open_blank_tab, open_tab }
 import ../rules/garden { Garden }
 import ../rules/trial
+import ../helpers { open_save, save_of }
 
 with test_tabs
 
@@ -55,9 +56,7 @@ test "rosettes are drawn for the records, and three golds win the game" {
     Verdict { season: :autumn, entrant, score: autumn_score },
   ]
   sill = json.encode(Garden(1)).replace("[null,null,null]", json.encode(records))
-  tab = open_blank_tab()
-  tab.store(:local, "flytrap-garden", `{"garden":` + sill + "}")
-  tab.visit("/")
+  tab = open_save(save_of(sill))
   tab.click("Shows")
   expect tab.texts(css(".rosette text"))
     == ["1st", "1st", if autumn_score == 90 { "1st" } else { "2nd" }]

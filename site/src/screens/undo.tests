@@ -2,7 +2,7 @@
 import json
 import test_tabs { BrowserTab, css, open_tab, wait }
 import ../rules/garden { Garden }
-import ./frame { click_all, condition, pass_day, sleepers }
+import ../helpers { click_all, condition, save_key, save_of, skip_day, sleepers, stored_save }
 
 with test_tabs
 
@@ -45,7 +45,7 @@ test "a woken plant goes back to its place, as drowsy as it was" {
   set_time_limit(2m)
   tab = open_tab("/")
   click_all(tab, ["Nursery", "Rest Audrey"])
-  pass_day(tab)
+  skip_day(tab)
   expect offer(tab) == ""
     and condition(tab)[0] == "59"
     and tab.count(css(".cold-frame .drowsy")) == 1
@@ -119,7 +119,7 @@ test "a show has no result if every plant sleeps through it" {
   set_time_limit(2m)
   tab = open_tab("/")
   click_all(tab, ["Nursery", "Rest Mabel", "Rest Darwin", "Rest Audrey"])
-  for _ in 0..4 { pass_day(tab) }
+  for _ in 0..4 { skip_day(tab) }
   expect condition(tab) == ["56", "4 · 4 · 4", "56", "4 · 4 · 4", "56", "4 · 4 · 4"]
   tab.click("Shows")
   expect tab.texts(css("[data-season=spring] .who")) == ["The sill is empty", "Not shown yet"]
@@ -130,10 +130,10 @@ test "an undo that needs a third umbrella says so, changes nothing, and can be t
   tab = open_tab("/")
   click_all(tab, ["Umbrella for Darwin", "Nursery", "Rest Darwin"])
   click_all(tab, ["Sill", "Umbrella for Audrey", "Umbrella for Mabel", "Nursery"])
-  saved = tab.stored(:unsent, "flytrap-garden")
+  saved = stored_save(tab)
   tab.click("Undo resting Darwin")
   expect tab.has_text(css(".toast"), "That plant had an umbrella, and both are up now.")
-  expect sleepers(tab) == ["Darwin"] and tab.stored(:unsent, "flytrap-garden") == saved
+  expect sleepers(tab) == ["Darwin"] and stored_save(tab) == saved
   click_all(tab, ["Sill", "Umbrella for Mabel", "Nursery", "Undo resting Darwin", "Sill"])
   expect tab.count(css(".canopy")) == 2 and tab.count(css("[data-pot='1'] .canopy")) == 1
 }
@@ -203,11 +203,11 @@ test "an undo is refused in a tab that hasn't heard of a later save" {
   set_time_limit(2m)
   tab = open_tab("/")
   click_all(tab, ["Nursery", "Rest Darwin"])
-  later = `{"garden":` + json.encode(Garden(1)) + "}"
-  tab.store(:unsent, "flytrap-garden", later, is_heard: false)
+  later = save_of(json.encode(Garden(1)))
+  tab.store(:unsent, save_key, later, is_heard: false)
   tab.click("Undo resting Darwin")
   expect tab.is_visible("That move can no longer be undone.") and offer(tab) == ""
-  expect tab.stored(:unsent, "flytrap-garden") == later
+  expect stored_save(tab) == later
 }
 
 test "a move that couldn't be saved can still be undone" {
