@@ -44,3 +44,10 @@ pub fn sleepers(tab: BrowserTab) -> List<Text> { tab.texts(css(".cold-frame h3")
 
 // Each sleeper's energy, and then its snaps.
 pub fn condition(tab: BrowserTab) -> List<Text> { tab.texts(css(".condition dd")) }
+
+pub fn advice_shown(tab: BrowserTab) -> Text { tab.texts(css(".advice")).join("") }
+
+// The name, energy and lure on a pot's card.
+pub fn in_pot(tab: BrowserTab, number: Int) -> Text {
+  tab.texts(css("[data-card='{number}'] :is(.name, .energy, .luring)")).join(", ")
+}

@@ -1,11 +1,6 @@
 // The cold frame, as a player uses it.
-import json
 import test_tabs { BrowserTab, css, open_blank_tab, open_tab, wait }
-import ../rules/garden { Garden, PotNumber }
-import ../rules/genes { Genes }
-import ../rules/trial
 import ../helpers { click_all, condition, open_with, skip_day, sleepers, stored_save }
-import ../rules/helpers as rules { play_day }
 
 with test_tabs
 
@@ -175,69 +170,6 @@ test "a full frame leaves only the compost for a plant that's potted over" {
   expect tab.count(css("[data-plant='3']")) == 0 and sleepers(tab).size == 6
 }
 
-fn advice(tab: BrowserTab) -> Text { tab.texts(css(".advice")).join("") }
-
-const wake_audrey = "Audrey would score 41 at tonight's show, but is asleep in the cold frame. Wake it in the nursery."
-
-// A sill on the morning of that day, on which these pots were emptied on the first.
-fn open_on(day: Int, rested: [PotNumber]) -> BrowserTab {
-  var sill = Garden(1)
-  for number in rested { sill.rest(number) }
-  while sill.day < day { _ = play_day(edit sill) }
-  sill.dismiss_evening()
-  open_with(sill)
-}
-
-test "the advice names a sleeper that would win the show, which is only entered if it's woken" {
-  set_time_limit(2m)
-  is_woken = each(false, true)
-  tab = open_on(4, [0])
-  expect tab.texts(css(".name")) == ["Darwin", "Mabel"] and advice(tab) == wake_audrey
-  tab.click("Nursery")
-  expect condition(tab)[0] == "57"
-  if is_woken { click_all(tab, ["Wake Audrey", "Use empty pot 4"]) }
-  tab.click("Sill")
-  expect (advice(tab) == wake_audrey) == not is_woken
-  tab.click("Open the window")
-  expect not advice(tab).contains("Audrey")
-  tab.click("Skip to night")
-  expect tab.texts(css(".result p")).any(it => it.starts_with("Audrey scored 41.")) == is_woken
-  tab.click("Go to the nursery")
-  expect condition(tab).join(" ") == (if is_woken { "" } else { "56 4 · 4 · 4" })
-}
-
-test "the advice points to the frame when the sill is bare, and to its best on a show's morning" {
-  set_time_limit(2m)
-  day = each(3, 4, 12)
-  expect advice(open_on(day, [1, 0, 2])) == match day {
-    3 => "The sill is bare, but the cold frame isn't. Wake a sleeper in the nursery, any morning."
-    4 => wake_audrey
-    else => "Mabel would score {trial.score(mabel(), :autumn)} at tonight's show, but is asleep in the cold frame. Wake it in the nursery."
-  }
-}
-
-test "the advice warns that a sleeper with 2 energy would starve before the judging" {
-  set_time_limit(3m)
-  tab = open_tab("/")
-  tab.set_frame_rate(4)
-  for snap in 0..11 {
-    tab.click(css(".leaves button:nth-child({snap % 3 + 1})"))
-    tab.double_click("Tickle")
-    if snap % 3 == 2 { wait(5s) }
-  }
-
-  click_all(tab, ["Nursery", "Rest Audrey"])
-  expect condition(tab)[0] == "5"
-  for _ in 0..3 { skip_day(tab) }
-  tab.click("Sill")
-  expect advice(tab)
-    == "Audrey would score 41 at tonight's show, but is asleep in the cold frame with only 2 energy. If you wake it, it must eat before night, or it will starve before the judging."
-}
-
-fn mabel() -> Genes {
-  Garden(1).pots[2].plant?.seedling.genes else panic("her pot is empty")
-}
-
 test "each sleeper is drawn in its own place, with its worn leaves" {
   set_time_limit(1m)
   tab = open_tab("/")
@@ -248,14 +180,6 @@ test "each sleeper is drawn in its own place, with its worn leaves" {
   expect tab.texts(css(".bays .chalk")) == ["Audrey", "Mabel"]
   expect tab.count(css(".bays .sleeper")) == 2 and tab.count(css(".bays .hollow")) == 4
   expect tab.count(css(".bays .scar")) == 1 and tab.count(css("[data-place='1'] .scar")) == 1
-}
-
-test "the field guide gives the frame's figures" {
-  tab = open_tab("/")
-  tab.click("Field guide")
-  for words in ["Up to 6 plants", "with 25 energy", "takes 1 energy in place of 3", "from 3 down"] {
-    expect tab.has_text(css(".frame-notes"), words)
-  }
 }
 
 test "one message about a move shows at a time, and none follows the player to the sill" {

@@ -2,7 +2,7 @@ import json
 import test_tabs { css, open_blank_tab, open_tab }
 import ../rules/garden { Garden }
 import ../rules/trial
-import ../helpers { open_save, save_of }
+import ../helpers { click_all, condition, open_save, save_of, skip_day }
 
 with test_tabs
 
@@ -61,4 +61,14 @@ test "rosettes are drawn for the records, and three golds win the game" {
   expect tab.texts(css(".rosette text"))
     == ["1st", "1st", if autumn_score == 90 { "1st" } else { "2nd" }]
   expect tab.is_visible("Gold in every season") == (autumn_score == 90)
+}
+
+test "a show has no result if every plant sleeps through it" {
+  set_time_limit(2m)
+  tab = open_tab("/")
+  click_all(tab, ["Nursery", "Rest Mabel", "Rest Darwin", "Rest Audrey"])
+  for _ in 0..4 { skip_day(tab) }
+  expect condition(tab) == ["56", "4 · 4 · 4", "56", "4 · 4 · 4", "56", "4 · 4 · 4"]
+  tab.click("Shows")
+  expect tab.texts(css("[data-season=spring] .who")) == ["The sill is empty", "Not shown yet"]
 }

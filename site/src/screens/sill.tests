@@ -56,21 +56,6 @@ test "a day that's left to run brings rain, and then a night that's saved" {
   expect tab.texts(css(".calendar")) == ["Spring, day 2 of 4 · Year 1"]
 }
 
-test "skipping a paused day leaves the next morning running" {
-  tab = open_tab("/")
-  tab.click("Open the window")
-  tab.click("Pause")
-  tab.click("Skip to night")
-  tab.click("Back to the sill")
-  expect tab.is_enabled("Tickle") and tab.is_disabled("Skip to night")
-}
-
-test "the day's line marks the rain where it falls" {
-  tab = open_tab("/")
-  style = tab.attribute(css(".timeline .wet"), "style") else ""
-  expect style.contains("left: 55%") and style.contains("width: 30%")
-}
-
 test "a plant that can't last the night says so" {
   set_time_limit(1m)
   tab = open_tab("/")

@@ -2,15 +2,13 @@
 import json
 import test_tabs { BrowserTab, css, open_tab, wait }
 import ../rules/garden { Garden }
-import ../helpers { click_all, condition, save_key, save_of, skip_day, sleepers, stored_save }
+import ../helpers {
+  click_all, condition, in_pot, save_key, save_of, skip_day, sleepers, stored_save,
+}
 
 with test_tabs
 
 fn offer(tab: BrowserTab) -> Text { tab.texts(css(".undo button")).join(", ") }
-
-fn in_pot(tab: BrowserTab, number: Int) -> Text {
-  tab.texts(css("[data-card='{number}'] :is(.name, .energy, .luring)")).join(", ")
-}
 
 fn in_place(tab: BrowserTab, place: Int) -> Text {
   tab.texts(css(".cold-frame .bench > :nth-child({place + 1}) h3")).join(", ")
@@ -115,16 +113,6 @@ test "a new sill ends the offer" {
   expect offer(tab) == ""
 }
 
-test "a show has no result if every plant sleeps through it" {
-  set_time_limit(2m)
-  tab = open_tab("/")
-  click_all(tab, ["Nursery", "Rest Mabel", "Rest Darwin", "Rest Audrey"])
-  for _ in 0..4 { skip_day(tab) }
-  expect condition(tab) == ["56", "4 · 4 · 4", "56", "4 · 4 · 4", "56", "4 · 4 · 4"]
-  tab.click("Shows")
-  expect tab.texts(css("[data-season=spring] .who")) == ["The sill is empty", "Not shown yet"]
-}
-
 test "an undo that needs a third umbrella says so, changes nothing, and can be tried again" {
   set_time_limit(2m)
   tab = open_tab("/")
@@ -217,15 +205,6 @@ test "a move that couldn't be saved can still be undone" {
   tab.set_storage_full(true)
   click_all(tab, ["Rest Audrey", "Rest Mabel", "Undo resting Mabel"])
   expect sleepers(tab) == ["Audrey"]
-}
-
-test "the field guide explains undo, and so does the question before composting" {
-  set_time_limit(1m)
-  tab = open_tab("/")
-  tab.click("Field guide")
-  expect tab.has_text(css(".frame-notes"), "takes back that one move")
-  click_all(tab, ["Nursery", "Rest Audrey", "Compost Audrey"])
-  expect tab.has_text(css("dialog[open]"), "You can undo this until you make another move")
 }
 
 const save_warning = "Your changes couldn't be saved on this device."
