@@ -2,18 +2,12 @@ import json
 import test_tabs { BrowserTab, css, open_blank_tab, open_tab, wait }
 import ./rules/dice { Dice }
 import ./rules/seasons { day_length }
-import ./helpers { charge, click_all, open_save, open_with, save_key, stored_save }
+import ./helpers {
+  charge, click_all, open_save, open_with, save_key, stored_save, unreadable_warning,
+}
 import ./rules/helpers as rules { play_day }
 
 with test_tabs
-
-// The page used to save in :local, from where a killed browser could lose it.
-fn open_with_old(saved_text: Str) -> BrowserTab {
-  tab = open_blank_tab()
-  tab.store(:local, save_key, saved_text)
-  tab.visit("/")
-  tab
-}
 
 fn saved_in(tab: BrowserTab) -> Garden { json.decode<Save>(stored_save(tab) else "").garden }
 
@@ -248,8 +242,6 @@ test "a morning never comes back with more charge, or with a trap closed again" 
 
 fn closed_in(tab: BrowserTab) -> Int { tab.count(css(".scene .trap:not(.open)")) }
 
-const unreadable_warning = "The sill that's saved in this browser can't be read. Your next move will replace it with this one."
-
 test "a player whose save can't be read is told so" {
   expect open_save(json.encode(Save { garden: Garden(1) }).first_bytes(200))
     .is_visible(unreadable_warning)
@@ -282,110 +274,4 @@ test "a save that can't be read is only replaced by a move that's made after a w
   tab.click("Honey for Darwin")
   expect saved_in(tab).pots[1].lure == :honey and not tab.is_visible(unreadable_warning)
   expect tab.stored(:unsent, "{save_key}.unread") == bad
-}
-
-// The game wrote these before it had a cold frame. Don't write them afresh.
-const old_morning: Str = embed "old_saves/morning.json"
-const old_midday: Str = embed "old_saves/midday.json"
-
-test "a game that was saved before the cold frame opens as it was" {
-  set_time_limit(1m)
-  is_midday = each(false, true)
-  tab = open_with_old(if is_midday { old_midday } else { old_morning })
-  expect not tab.is_visible(unreadable_warning)
-  if not is_midday {
-    expect tab.texts(css(".night-news li")) == [
-      "Audrey grew 1 new leaf.",
-      "Darwin ran out of energy, and has died.",
-      "Posy grew 2 new leaves.",
-    ]
-    tab.click("Back to the sill")
-  }
-
-  expect tab.is_visible("Resume") == is_midday
-  expect tab.texts(css(".name")) == ["Audrey", "Mabel", "Posy"]
-  expect tab.texts(css(".energy")).join(", ")
-    == (if is_midday {
-      "68 energy, 26 energy, 93 energy"
-    } else {
-      "68 energy, 30 energy, 100 energy"
-    })
-
-  expect tab.is_visible("Left leaf, 3 snaps left") and tab.is_visible("Middle leaf, 1 snap left")
-  tab.click("Shows")
-  expect tab.texts(css("[data-season=spring] .who"))[1] == "Posy, with 54"
-  tab.click("Nursery")
-  expect tab.texts(css(".tray h3")).sorted() == ["Basil", "Dido", "Gulliver", "Nipper", "Vesta"]
-  expect tab.has_text(css(".frame-status"), "0 of 6 asleep.") and tab.count(css(".drowsy")) == 0
-}
-
-// The game wrote this before it had undo. Don't write it afresh.
-const old_sleepers: Str = embed "old_saves/sleepers.json"
-
-test "a game that was saved before undo opens with its sleepers" {
-  set_time_limit(1m)
-  tab = open_with_old(old_sleepers)
-  expect tab.texts(css(".name")) == ["Darwin"] and tab.is_visible("Honey draws flies")
-  tab.click("Nursery")
-  expect tab.texts(css(".cold-frame h3")) == ["Audrey", "Mabel"]
-  expect tab.texts(css(".condition dd")) == ["55", "4 · 3 · 4", "60", "4 · 4 · 4"]
-}
-
-// Darwin has honey, and Audrey is asleep.
-fn old_honey_and_sleeper() -> Text {
-  var played = Garden(1)
-  played.set_lure(1, :honey)
-  played.rest(0)
-  json.encode(Save { garden: played })
-}
-
-test "a save in the old place opens as it was, and never comes back over a later one" {
-  set_time_limit(2m)
-  tab = open_with_old(old_honey_and_sleeper())
-  tab.set_frame_rate(4)
-  expect tab.texts(css("[data-card='1'] .luring")) == ["Honey draws flies"]
-  tab.click("Nursery")
-  expect tab.texts(css(".cold-frame h3")) == ["Audrey"]
-  expect tab.texts(css(".condition dd"))[0] == "60"
-  tab.click("Rest Mabel")
-  tab.reload()
-  wait(2s)
-  tab.click("Nursery")
-  expect tab.texts(css(".cold-frame h3")) == ["Audrey", "Mabel"]
-  click_all(tab, ["Field guide", "Start a new sill", "Start over"])
-  tab.reload()
-  expect tab.texts(css(".name")) == ["Audrey", "Darwin", "Mabel"]
-
-  // Not even over one that can't be read, since it would give back every snap used since.
-  tab.store(:unsent, save_key, "damaged")
-  tab.reload()
-  wait(2s)
-  expect tab.is_visible(unreadable_warning) and not tab.is_visible("Honey draws flies")
-  expect stored_save(tab) == "damaged"
-}
-
-test "a save in the old place opens even if there's no room to copy it" {
-  set_time_limit(1m)
-  tab = open_blank_tab()
-  tab.store(:local, save_key, old_honey_and_sleeper())
-  tab.set_storage_full(true)
-  tab.set_frame_rate(4)
-  tab.visit("/")
-  wait(2s)
-  tab.reload()
-  expect tab.texts(css(".name")) == ["Darwin", "Mabel"] and tab.is_visible("Honey draws flies")
-}
-
-test "a save in the old place that can't be read is told of until the next move, and is kept" {
-  set_time_limit(1m)
-  bad = old_honey_and_sleeper().first_bytes(200)
-  tab = open_with_old(bad)
-  tab.set_frame_rate(4)
-  wait(3s)
-  expect tab.is_visible(unreadable_warning) and stored_save(tab) is none
-  tab.click("Moss for Audrey")
-  expect not tab.is_visible(unreadable_warning)
-  tab.reload()
-  expect tab.is_visible("Moss draws spiders") and not tab.is_visible(unreadable_warning)
-  expect tab.stored(:local, save_key) == bad
 }

@@ -51,3 +51,7 @@ pub fn advice_shown(tab: BrowserTab) -> Text { tab.texts(css(".advice")).join(""
 pub fn in_pot(tab: BrowserTab, number: Int) -> Text {
   tab.texts(css("[data-card='{number}'] :is(.name, .energy, .luring)")).join(", ")
 }
+
+pub const save_warning = "Your changes couldn't be saved on this device."
+
+pub const unreadable_warning = "The sill that's saved in this browser can't be read. Your next move will replace it with this one."

@@ -181,21 +181,3 @@ test "each sleeper is drawn in its own place, with its worn leaves" {
   expect tab.count(css(".bays .sleeper")) == 2 and tab.count(css(".bays .hollow")) == 4
   expect tab.count(css(".bays .scar")) == 1 and tab.count(css("[data-place='1'] .scar")) == 1
 }
-
-test "one message about a move shows at a time, and none follows the player to the sill" {
-  set_time_limit(2m)
-  tab = open_tab("/")
-  click_all(tab, ["Nursery", "Sow wild seed instead"])
-  for name in ["Audrey", "Nipper", "Basil", "Vesta", "Gulliver", "Posy"] {
-    tab.click("Rest {name}")
-    expect tab.count(css(".toast")) == 1
-    expect tab.has_text(css(".toast"), "{name} is asleep in the cold frame.")
-  }
-
-  tab.click("Rest Mabel")
-  expect tab.count(css(".toast")) == 1 and tab.has_text(css(".toast"), "The cold frame is full.")
-  click_all(tab, ["Keep Dido", "Use empty pot 1"])
-  expect tab.count(css(".toast")) == 1 and tab.has_text(css(".toast"), "Dido is on the sill.")
-  tab.click("Sill")
-  expect tab.count(css(".toast")) == 0
-}

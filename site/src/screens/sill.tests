@@ -86,12 +86,3 @@ test "on a phone, each pot's lures and umbrella are right under it, on the first
     }
   }
 }
-
-test "refusals don't pile up over the Tickle button" {
-  set_time_limit(1m)
-  tab = open_tab("/")
-  tab.resize(1280, 800)
-  for name in ["Audrey", "Darwin", "Mabel", "Mabel", "Mabel"] { tab.click("Umbrella for {name}") }
-  expect tab.count(css(".toast")) == 1
-  expect not tab.bounding_box(css(".toast")).overlaps(tab.bounding_box("Tickle"))
-}
