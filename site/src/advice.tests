@@ -145,3 +145,18 @@ test "the advice warns that a sleeper with 2 energy would starve before the judg
   expect advice_shown(tab)
     == "Audrey would score 41 at tonight's show, but is asleep in the cold frame with only 2 energy. If you wake it, it must eat before night, or it will starve before the judging."
 }
+
+test "after a sowing the advice turns to the lures, and it dates the show as the shows do"
+    with test_tabs {
+  set_time_limit(2m)
+  tab = open_tab("/")
+  for _ in 0..2 { skip_day(tab) }
+  click_all(tab, ["Sill", "Moss for Audrey", "Nursery", "Sow wild seed instead", "Sill"])
+  expect advice_shown(tab)
+    == "The Spring Show is tomorrow night. Check each plant's lure, and open the window."
+  tab.click("Shows")
+  expect tab.texts(css(".when")) == ["Tomorrow night", "In 5 days", "In 9 days"]
+  skip_day(tab)
+  tab.click("Shows")
+  expect tab.texts(css(".when")) == ["Tonight", "In 4 days", "In 8 days"]
+}

@@ -3,7 +3,7 @@ import test_tabs { BrowserTab, css, open_blank_tab, open_tab, wait }
 import ./rules/dice { Dice }
 import ./rules/seasons { day_length }
 import ./helpers {
-  charge, click_all, open_save, open_with, save_key, stored_save, unreadable_warning,
+  charge, click_all, open_save, open_with, save_key, save_warning, stored_save, unreadable_warning,
 }
 import ./rules/helpers as rules { play_day }
 
@@ -274,4 +274,23 @@ test "a save that can't be read is only replaced by a move that's made after a w
   tab.click("Honey for Darwin")
   expect saved_in(tab).pots[1].lure == :honey and not tab.is_visible(unreadable_warning)
   expect tab.stored(:unsent, "{save_key}.unread") == bad
+}
+
+test "a warning that's dismissed only comes back once a save has worked and another has failed" {
+  set_time_limit(1m)
+  tab = open_tab("/")
+  tab.set_storage_full(true)
+  tab.click("Honey for Darwin")
+  expect tab.is_visible(save_warning)
+  click_all(tab, ["OK", "Moss for Audrey"])
+  expect not tab.is_visible(save_warning)
+  tab.set_storage_full(false)
+  tab.click("Apple for Mabel")
+  tab.set_storage_full(true)
+  tab.click("Umbrella for Mabel")
+  expect tab.is_visible(save_warning) and tab.count(css(".canopy")) == 1
+  tab.reload()
+  expect tab.texts(css(".luring"))
+    == ["Moss draws spiders", "Honey draws flies", "Apple draws beetles"]
+  expect tab.count(css(".canopy")) == 0
 }

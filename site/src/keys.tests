@@ -1,4 +1,4 @@
-import test_tabs { css, open_tab }
+import test_tabs { css, open_tab, wait }
 
 with test_tabs
 
@@ -20,4 +20,18 @@ test "the keys work on the sill alone, and one that's held down tickles once" {
   expect tab.is_visible("Open the window")
   tab.press("p")
   expect tab.is_visible("Pause")
+}
+
+test "F speeds the day up, even if it's pressed in the morning, and slows it again" {
+  tab = open_tab("/")
+  tab.set_frame_rate(5)
+  tab.press("f")
+  tab.press("p")
+  expect tab.attribute("Faster", "aria-pressed") == "true"
+  wait(2200ms)
+  expect tab.texts(css(".outlook")) == ["Shower in 16 s"]
+  tab.press("f")
+  expect tab.attribute("Faster", "aria-pressed") == "false"
+  wait(2s)
+  expect tab.texts(css(".outlook")) == ["Shower in 14 s"]
 }

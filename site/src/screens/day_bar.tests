@@ -1,4 +1,5 @@
 import test_tabs { css, open_tab, wait }
+import ../helpers { advice_shown }
 
 with test_tabs
 
@@ -34,4 +35,17 @@ test "the day's line marks the rain where it falls" {
   tab = open_tab("/")
   style = tab.attribute(css(".timeline .wet"), "style") else ""
   expect style.contains("left: 55%") and style.contains("width: 30%")
+}
+
+test "the outlook counts a shower down, and the advice turns to the leaves once it's over" {
+  set_time_limit(2m)
+  tab = open_tab("/")
+  tab.set_frame_rate(5)
+  tab.click("Open the window")
+  wait(25500ms)
+  expect tab.texts(css(".outlook")) == ["Shower for 9 s more"]
+  wait(10s)
+  expect tab.texts(css(".outlook")) == ["Dry until night"]
+  expect advice_shown(tab)
+    == "Pick any leaf to watch it. If an insect has nearly set one off, a tickle will finish the job."
 }

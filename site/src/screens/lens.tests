@@ -1,7 +1,7 @@
 import json
 import test_tabs { BrowserTab, css, open_blank_tab, open_tab, wait }
 import ../rules/garden { Garden }
-import ../helpers { charge, open_with }
+import ../helpers { charge, click_all, in_pot, open_with }
 
 with test_tabs
 
@@ -43,6 +43,25 @@ test "three more tickles inside start digestion" {
   expect tab.count(css(".struggle")) == 3 and tab.count(css(".mark .feather")) == 5
 }
 
+test "a leaf that has used its four snaps is worn out, and a tickle does nothing to it" {
+  set_time_limit(1m)
+  tab = open_tab("/")
+  tab.set_frame_rate(4)
+  for _ in 0..4 {
+    tab.double_click("Tickle")
+    wait(5s)
+  }
+
+  expect caption(tab) == "Worn out. A new leaf grows overnight, if there's energy for it."
+  expect in_pot(tab, 0) == "Audrey, 40 energy, No lure set out"
+  for _ in 0..2 {
+    tab.click("Tickle")
+    expect tab.texts(css(".charge")) == ["0.0 µC"]
+  }
+
+  expect in_pot(tab, 0) == "Audrey, 40 energy, No lure set out"
+}
+
 test "the chart draws a touch at two thirds of the threshold, and a snap above it" {
   tab = open_tab("/")
   expect tab.attribute(css(".threshold"), "y1") == "40"
@@ -66,6 +85,20 @@ test "a leaf that's picked on the sill goes under the lens" {
   expect tab.is_visible("Right leaf, 3 snaps left")
   expect tab.count(css(".scene .closing")) == 1
   expect tab.count(css("[data-pot='1'] [data-leaf='2'] .closing")) == 1
+}
+
+test "the lens stays on a pot that's emptied, where the keys do nothing, until its plant is back" {
+  set_time_limit(1m)
+  tab = open_tab("/")
+  click_all(tab, ["Nursery", "Rest Audrey", "Sill"])
+  expect tab.texts(css(".lens"))
+    == ["This pot is empty. Pick a leaf on the sill to put it under the lens."]
+  for key in ["t", "t", "u"] { tab.press(key) }
+  expect tab.texts(css(".energy")) == ["60 energy", "60 energy"] and tab.count(css(".canopy")) == 0
+  click_all(tab, ["Nursery", "Undo resting Audrey", "Sill"])
+  expect tab.texts(css(".lens h2")) == ["Audrey"]
+  expect tab.texts(css(".leaves [aria-pressed=true]")) == ["Middle"]
+  expect in_pot(tab, 0) == "Audrey, 60 energy, No lure set out"
 }
 
 test "nothing can be tickled while the day is paused" {

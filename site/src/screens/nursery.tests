@@ -1,7 +1,7 @@
 import test_tabs { BrowserTab, css, open_blank_tab, open_tab }
 import ../rules/garden { Garden }
 import ../rules/genes { Genes }
-import ../helpers { open_with }
+import ../helpers { click_all, open_with }
 
 with test_tabs
 
@@ -57,6 +57,17 @@ test "a third pick takes the place of the first, and a pick can be taken back" {
   expect tab.is_enabled("Cross Audrey and Darwin")
   tab.click("Pick Darwin")
   expect tab.is_disabled("Cross")
+}
+
+test "resting a plant ends its pick and no other, and it isn't picked again by a later undo" {
+  set_time_limit(1m)
+  tab = open_nursery()
+  click_all(tab, ["Pick Audrey", "Pick Mabel", "Rest Mabel"])
+  expect tab.texts(css(".pick")) == ["Picked · 60 energy", "Pick · 60 energy"]
+  expect tab.is_disabled("Cross") and tab.is_visible("Pick two plants to cross.")
+  click_all(tab, ["Pick Darwin", "Undo resting Mabel"])
+  expect tab.is_enabled("Cross Audrey and Darwin")
+  expect tab.texts(css(".pick")) == ["Picked · 60 energy", "Picked · 60 energy", "Pick · 60 energy"]
 }
 
 test "a seedling that's kept leaves the tray for the sill" {
