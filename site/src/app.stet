@@ -15,6 +15,7 @@ import ./screens/guide { Guide }
 import ./screens/nursery { Nursery }
 import ./screens/shows { Shows }
 import ./screens/sill { Sill }
+import ./state/messages
 
 // The rules are proved for one Garden, so the page mustn't trade it for a new one unasked.
 claim before game.start_over() { dialog.confirm returned true }
@@ -59,7 +60,7 @@ var screen = Screen.sill
 task leave_message_behind {
   restart on @screen
 
-  game.clear_message()
+  messages.clear()
 }
 
 view Page() {

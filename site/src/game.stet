@@ -8,6 +8,8 @@ import ./rules/hairs { Hair }
 import ./rules/plant { LeafNumber, Seedling }
 import ./rules/pot { Lure }
 import ./rules/ticks { per_second, tick_ms }
+import ./state/lens
+import ./state/messages
 import ./words
 
 // Other tabs only hear of a save that differs from the last. Naming the tab makes sure that they
@@ -44,12 +46,6 @@ pub var is_paused = @garden.clock is not none
 pub var is_fast = false
 var ticks_run = 0
 
-// The leaf that's under the lens.
-pub var watched_pot: PotNumber = 0
-pub var watched_leaf: LeafNumber = 1
-pub var is_following = true
-
-pub const middle_hair: Hair = 4
 const fast_speed = 3.0
 
 fn new_garden() -> Garden { Garden(u32(Random.below(1_000_000_000))) }
@@ -98,7 +94,6 @@ task warn_of_failed_save {
 }
 
 fn save_and_offer_undo() {
-  clear_message()
   @is_own_move = true
   save()
 }
@@ -122,7 +117,7 @@ task pause_for_unreadable_save {
 pub fn start_over() {
   @garden = new_garden()
   @is_paused = false
-  watch(0, 1)
+  lens.watch_pot(0)
   save()
 }
 
@@ -139,7 +134,7 @@ pub fn keep_time() {
       advance()
     }
 
-    if @is_following { follow_insects() }
+    if lens.is_following { lens.follow_insects(@garden) }
   }
 }
 
@@ -180,33 +175,11 @@ pub fn skip_to_night() {
   save()
 }
 
-pub fn watch(pot: PotNumber, leaf: LeafNumber) { (@watched_pot, @watched_leaf) = (pot, leaf) }
-
-pub fn follow(is_on: Bool) { @is_following = is_on }
-
-// Moves the lens to a leaf of the same plant that an insect is landing on. It never leaves a leaf
-// in the middle of a visit or a tickle.
-fn follow_insects() {
-  host = @garden.pots[@watched_pot].plant else return
-  if not host.leaves[@watched_leaf].is_quiet() { return }
-  @watched_leaf = host.leaves.find_where(it => it.visitor?.activity == :arriving) else return
-}
-
 pub fn tickle(hair: Hair) {
   if @is_paused { return }
-  @garden.tickle(@watched_pot, @watched_leaf, hair)
+  @garden.tickle(lens.watched_pot, lens.watched_leaf, hair)
   save()
 }
-
-// Says how a move went, in place of whatever was said of the one before. Only a toast that has a
-// button can be taken down early.
-action tell(message: Text, kind: toasts.Kind = :info) {
-  restart if running
-
-  _ = await toasts.show_with_button(message, "OK", kind: kind, duration: 5s)
-}
-
-pub fn clear_message() { tell.stop() }
 
 pub fn set_lure(pot: PotNumber, lure: Lure?) {
   @garden.set_lure(pot, lure)
@@ -216,7 +189,10 @@ pub fn set_lure(pot: PotNumber, lure: Lure?) {
 pub fn toggle_umbrella(pot: PotNumber) {
   // An empty pot has no button with which to take one down again.
   if @garden.pots[pot].plant is none { return }
-  if not @garden.toggle_umbrella(pot) { tell("Both umbrellas are up. Take one down first.") }
+  if not @garden.toggle_umbrella(pot) {
+    messages.tell("Both umbrellas are up. Take one down first.")
+  }
+
   save()
 }
 
@@ -231,7 +207,7 @@ pub fn dismiss_evening() {
 pub fn cross(parents: [Seedling]) -> Bool {
   [first, second] = parents.filter_map(parent => @garden.pot_of(parent.id)) else return false
   @garden.cross(first, second) catch refusal {
-    tell(refusal.reason)
+    messages.tell(refusal.reason)
     return false
   }
 
@@ -241,7 +217,7 @@ pub fn cross(parents: [Seedling]) -> Bool {
 
 pub fn sow_wild() -> Bool {
   @garden.sow_wild() catch refusal {
-    tell(refusal.reason)
+    messages.tell(refusal.reason)
     return false
   }
 
@@ -250,36 +226,39 @@ pub fn sow_wild() -> Bool {
 }
 
 pub fn pot_seedling(seedling: Seedling, pot: PotNumber, fate: Fate) {
-  @garden.pot_seedling(seedling.id, pot, fate) catch refusal { return tell(refusal.reason) }
+  @garden.pot_seedling(seedling.id, pot, fate) catch refusal {
+    return messages.tell(refusal.reason)
+  }
 
   save()
-  watch(pot, 1)
-  tell("{seedling.name} is on the sill.", kind: :success)
+  lens.watch_pot(pot)
+  messages.tell("{seedling.name} is on the sill.", kind: :success)
 }
 
 pub fn rest(resident: Seedling) {
-  pot = @garden.pot_of(resident.id) else return tell(Refusal.no_plant.reason)
-  @garden.rest(pot) catch refusal { return tell(refusal.reason) }
+  pot = @garden.pot_of(resident.id) else return messages.tell(Refusal.no_plant.reason)
+  @garden.rest(pot) catch refusal { return messages.tell(refusal.reason) }
   save_and_offer_undo()
-  tell("{resident.name} is asleep in the cold frame.", kind: :success)
+  messages.tell("{resident.name} is asleep in the cold frame.", kind: :success)
 }
 
 pub fn rest_seedling(seedling: Seedling) {
-  @garden.rest_seedling(seedling.id) catch refusal { return tell(refusal.reason) }
+  @garden.rest_seedling(seedling.id) catch refusal { return messages.tell(refusal.reason) }
   save()
-  tell("{seedling.name} is asleep in the cold frame.", kind: :success)
+  messages.tell("{seedling.name} is asleep in the cold frame.", kind: :success)
 }
 
 pub fn wake(sleeper: Seedling, pot: PotNumber) {
-  @garden.wake(sleeper.id, pot) catch refusal { return tell(refusal.reason) }
+  @garden.wake(sleeper.id, pot) catch refusal { return messages.tell(refusal.reason) }
+  messages.clear()
   save_and_offer_undo()
-  watch(pot, 1)
+  lens.watch_pot(pot)
 }
 
 // Returns false, and says why, if the frame is shut. That spares the player a pointless question.
 pub fn try_frame() -> Bool {
   refusal = @garden.frame_refusal() else return true
-  tell(refusal.reason)
+  messages.tell(refusal.reason)
   false
 }
 
@@ -290,7 +269,8 @@ pub action ask_to_compost(sleeper: Seedling) {
   question = "Compost {sleeper.name}?"
   detail = "You can undo this until you make another move in the nursery, open the window, reload or start a new sill. Then it's gone for good."
   if await dialog.confirm(question, detail: detail, accept: "Compost", is_destructive: true) {
-    @garden.compost(sleeper.id) catch refusal { return tell(refusal.reason) }
+    @garden.compost(sleeper.id) catch refusal { return messages.tell(refusal.reason) }
+    messages.clear()
     save_and_offer_undo()
   }
 }
@@ -298,8 +278,8 @@ pub action ask_to_compost(sleeper: Seedling) {
 pub fn undo() {
   // Another tab may have moved on, and this one not yet have heard.
   @saved.read_again()
-  latest = copy @offer else return tell(Refusal.nothing_to_undo.reason)
-  @garden.undo() catch refusal { return tell(refusal.reason) }
+  latest = copy @offer else return messages.tell(Refusal.nothing_to_undo.reason)
+  @garden.undo() catch refusal { return messages.tell(refusal.reason) }
   save()
-  tell(words.undone(latest), kind: :success)
+  messages.tell(words.undone(latest), kind: :success)
 }

@@ -1,11 +1,11 @@
 import json
 import test_tabs { BrowserTab, css, open_blank_tab, open_tab, wait }
-import ./rules/dice { Dice }
-import ./rules/seasons { day_length }
 import ./helpers {
   charge, click_all, open_save, open_with, save_key, save_warning, stored_save, unreadable_warning,
 }
+import ./rules/dice { Dice }
 import ./rules/helpers as rules { play_day }
+import ./rules/seasons { day_length }
 
 with test_tabs
 

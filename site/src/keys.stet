@@ -2,6 +2,7 @@
 import widgets/shortcuts { Command }
 import ./game
 import ./rules/garden { PotNumber }
+import ./state/lens
 
 pub type Action = tickle | play | faster | umbrella | watch(PotNumber)
 
@@ -22,10 +23,10 @@ pub fn press(key: KeyEvent) {
   // A key that's held down would tickle a leaf to death.
   if key.repeat or game.garden.evening is not none { return }
   match @listener.press(key, commands) else return {
-    :tickle => game.tickle(game.middle_hair)
+    :tickle => game.tickle(lens.middle_hair)
     :play => game.play_or_pause()
     :faster => game.toggle_speed()
-    :umbrella => game.toggle_umbrella(game.watched_pot)
-    :watch(pot) => game.watch(pot, 1)
+    :umbrella => game.toggle_umbrella(lens.watched_pot)
+    :watch(pot) => lens.watch_pot(pot)
   }
 }

@@ -1,9 +1,9 @@
 // Whole careers, played by a breeder with a simple plan, to show that every gold is within reach.
 import ./garden { Garden, PotNumber }
+import ./helpers { play_day }
 import ./pot { Lure }
 import ./seasons { Season }
 import ./trial
-import ./helpers { play_day }
 
 fn pots_best_first(sill: Garden, season: Season) -> List<PotNumber> {
   [0, 1, 2, 3]

@@ -1,8 +1,8 @@
 import ./garden { Garden, PotNumber, Refusal }
+import ./helpers { play_day }
 import ./pot { Pot }
 import ./ticks { per_second }
 import ./trap
-import ./helpers { play_day }
 
 fn potted(sill: Garden, number: PotNumber) -> Plant {
   sill.pots[number].plant else panic("that pot is empty")

@@ -1,7 +1,7 @@
 import json
+import ./helpers { play_day }
 import ./ticks { per_second }
 import ./trap
-import ./helpers { play_day }
 
 test "nothing comes in until the window is opened" {
   var garden = Garden(1)

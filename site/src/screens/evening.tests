@@ -1,9 +1,9 @@
 import json
 import test_tabs { css, open_blank_tab, open_tab }
-import ../rules/garden { Garden }
-import ../rules/plant { Tally }
 import ../helpers { open_save, open_with, save_of }
+import ../rules/garden { Garden }
 import ../rules/helpers as rules { play_day }
+import ../rules/plant { Tally }
 
 with test_tabs
 

@@ -7,6 +7,7 @@ import ../rules/hairs
 import ../rules/leaf { Leaf }
 import ../rules/plant { LeafNumber, Plant }
 import ../rules/trap
+import ../state/lens
 import ../words
 import ./scope { Scope }
 
@@ -14,7 +15,7 @@ const leaf_names = ["Left", "Middle", "Right"]
 
 pub view Lens() {
   <section class="lens dark" aria-label="The lens">
-    if game.garden.pots[game.watched_pot].plant is some(plant) {
+    if game.garden.pots[lens.watched_pot].plant is some(plant) {
       <Study plant={plant}/>
     } else {
       <p class="nothing">"This pot is empty. Pick a leaf on the sill to put it under the lens."</p>
@@ -23,7 +24,7 @@ pub view Lens() {
 }
 
 view Study(plant: Plant) {
-  live leaf = plant.leaves[game.watched_leaf]
+  live leaf = plant.leaves[lens.watched_leaf]
   live genes = plant.seedling.genes
 
   <header>
@@ -34,7 +35,7 @@ view Study(plant: Plant) {
       }
     </div>
   </header>
-  <CloseUp leaf={@leaf} genes={@genes} key="{plant.seedling.id} {game.watched_leaf}"/>
+  <CloseUp leaf={@leaf} genes={@genes} key="{plant.seedling.id} {lens.watched_leaf}"/>
   <p class="caption">{words.caption(@leaf)}</p>
   <Scope leaf={@leaf} memory={@genes.memory}/>
   <dl class="reflexes">
@@ -43,7 +44,7 @@ view Study(plant: Plant) {
     <div><dt>"A snap costs"</dt><dd>"{@genes.snap_cost()} energy"</dd></div>
   </dl>
   <footer>
-    <button class="tickle" disabled={game.is_paused} on.click={game.tickle(game.middle_hair)}>
+    <button class="tickle" disabled={game.is_paused} on.click={game.tickle(lens.middle_hair)}>
       <Icon name={icons.feather}/>
       "Tickle"
     </button>
@@ -51,8 +52,8 @@ view Study(plant: Plant) {
       <input
         type="checkbox"
         role="switch"
-        checked={game.is_following}
-        on.change={game.follow(checked)}
+        checked={lens.is_following}
+        on.change={lens.follow(checked)}
       />
       "Follow insects"
     </label>
@@ -63,8 +64,8 @@ view LeafButton(number: LeafNumber, snaps_left: Int) {
   <button
     class="plain"
     aria-label="{leaf_names[number]} leaf, {snaps_left.with_noun("snap", "snaps")} left"
-    aria-pressed={game.watched_leaf == number}
-    on.click={game.watch(game.watched_pot, number)}
+    aria-pressed={lens.watched_leaf == number}
+    on.click={lens.watch(lens.watched_pot, number)}
   >
     {leaf_names[number]}
     <span class="pips">

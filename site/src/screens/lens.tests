@@ -1,7 +1,7 @@
 import json
 import test_tabs { BrowserTab, css, open_blank_tab, open_tab, wait }
-import ../rules/garden { Garden }
 import ../helpers { charge, click_all, in_pot, open_with }
+import ../rules/garden { Garden }
 
 with test_tabs
 

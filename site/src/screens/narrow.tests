@@ -1,12 +1,12 @@
 // Figures and words on a narrow screen.
 import json
 import test_tabs { BrowserTab, css, open_blank_tab }
+import ../helpers { click_all, load_save, save_of }
 import ../rules/garden { Evening, Garden, Outcome }
 import ../rules/genes { Genes }
+import ../rules/helpers as rules { play_day }
 import ../rules/plant { Seedling, Tally }
 import ../rules/shows { Verdict }
-import ../helpers { click_all, load_save, save_of }
-import ../rules/helpers as rules { play_day }
 
 with test_tabs
 

@@ -1,9 +1,9 @@
 // A press that was meant for the sill, and comes just after night has fallen.
 import json
 import test_tabs { BoundingBox, BrowserTab, becomes_true, css, open_blank_tab, open_tab, wait }
+import ../helpers { click_all, load_save, save_of, stored_save }
 import ../rules/garden { Garden }
 import ../rules/ticks { per_second }
-import ../helpers { click_all, load_save, save_of, stored_save }
 
 with test_tabs
 

@@ -5,13 +5,14 @@ import ../game
 import ../rules/garden { PotNumber }
 import ../rules/plant { Plant, max_reserve, upkeep }
 import ../rules/pot { Lure, Pot }
+import ../state/lens
 import ../words
 
 pub view PotCard(number: PotNumber, pot: Pot) {
-  <article class="pot-card" class.watched={game.watched_pot == number} data-card={number}>
+  <article class="pot-card" class.watched={lens.watched_pot == number} data-card={number}>
     if pot.plant is some(plant) {
       name = plant.seedling.name
-      <Health plant={plant} on.pick={game.watch(number, 1)}/>
+      <Health plant={plant} on.pick={lens.watch_pot(number)}/>
       <Lures name={name} chosen={pot.lure} on.choose={game.set_lure(number, value)}/>
       <button
         class="small umbrella"

@@ -1,8 +1,8 @@
 import json
 import test_tabs { css, open_blank_tab, open_tab }
+import ../helpers { click_all, condition, open_save, save_of, skip_day }
 import ../rules/garden { Garden }
 import ../rules/trial
-import ../helpers { click_all, condition, open_save, save_of, skip_day }
 
 with test_tabs
 

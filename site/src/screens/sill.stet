@@ -6,8 +6,9 @@ import ../game
 import ../rules/garden { Garden }
 import ../rules/seasons { day_length }
 import ../rules/shows
+import ../state/lens
 import ./day_bar { DayBar }
-import ./lens { Lens }
+import ./lens as lens_view { Lens }
 import ./pot_card { PotCard }
 
 const pot_spacing = scenery.width / 4
@@ -83,8 +84,8 @@ view Scene() {
       <g data-pot={number} transform="translate({center} {soil_level})">
         <plants.Potted
           pot={pot}
-          watched={if game.watched_pot == number { game.watched_leaf } else { none }}
-          on.pick={game.watch(number, value)}
+          watched={if lens.watched_pot == number { lens.watched_leaf } else { none }}
+          on.pick={lens.watch(number, value)}
         />
       </g>
     }

@@ -1,10 +1,10 @@
 // Undo, as a player uses it.
 import json
 import test_tabs { BrowserTab, css, open_tab, wait }
-import ../rules/garden { Garden }
 import ../helpers {
   click_all, condition, in_pot, save_key, save_of, skip_day, sleepers, stored_save,
 }
+import ../rules/garden { Garden }
 
 with test_tabs
 

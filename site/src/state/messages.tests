@@ -1,5 +1,5 @@
 import test_tabs { css, open_tab }
-import ./helpers { click_all }
+import ../helpers { click_all }
 
 with test_tabs
 
