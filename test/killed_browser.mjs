@@ -81,7 +81,7 @@ await test("whatever kind of save was last, it comes back, kill after kill", asy
 
 // Darwin has honey, and Audrey and Mabel are asleep.
 async function store_in_the_old_place(browser) {
-  const text = readFileSync("site/src/old_saves/sleepers.json", "utf8")
+  const text = readFileSync("site/src/state/old_saves/sleepers.json", "utf8")
   await browser.run(text => localStorage.setItem("flytrap-garden", text), text)
 }
 

@@ -16,6 +16,7 @@ import ./screens/nursery { Nursery }
 import ./screens/shows { Shows }
 import ./screens/sill { Sill }
 import ./state/messages
+import ./state/saving
 
 // The rules are proved for one Garden, so the page mustn't trade it for a new one unasked.
 claim before game.start_over() { dialog.confirm returned true }
@@ -66,7 +67,7 @@ task leave_message_behind {
 view Page() {
   <div
     class="page"
-    class.unsaved={game.has_save_failed}
+    class.unsaved={saving.has_failed}
     on.keydown={if @screen == :sill { keys.press(event) }}
   >
     <traps.Paints/>
@@ -84,7 +85,7 @@ view Page() {
       <Calendar day={game.garden.day}/>
     </header>
     <main>
-      if game.is_save_unreadable {
+      if saving.is_unreadable {
         <p class="alert warning unreadable" role="alert">
           "The sill that's saved in this browser can't be read. Your next move will replace it with this one."
         </p>

@@ -1,8 +1,5 @@
 // The game in play, and the clock that drives it.
-import json { Json }
-import storage
 import widgets/dialog
-import widgets/toasts
 import ./rules/garden { Fate, Garden, PotNumber, Refusal }
 import ./rules/hairs { Hair }
 import ./rules/plant { LeafNumber, Seedling }
@@ -10,29 +7,8 @@ import ./rules/pot { Lure }
 import ./rules/ticks { per_second, tick_ms }
 import ./state/lens
 import ./state/messages
+import ./state/saving { save }
 import ./words
-
-// Other tabs only hear of a save that differs from the last. Naming the tab makes sure that they
-// hear of one that takes over a day without changing it.
-data Save is Json { garden: Garden, tab: Int = 0 }
-
-var this_tab = Random.below(1_000_000_000)
-
-// Only this area outlasts a killed browser. What a kill took comes back a moment after the page
-// opens, as an outside change.
-live saved = storage.slot<Save?>(
-  "flytrap-garden",
-  none,
-  area: :unsent,
-  shows_notice: false,
-  on.outside_change: resume(),
-)
-
-live has_save = @saved.value is not none or @saved.is_unreadable
-
-// Where the page used to save. It's never written, and only counts until there's a save above.
-live old_save = storage.slot<Save?>("flytrap-garden", none, area: :local)
-pub live is_save_unreadable = if @has_save { @saved.is_unreadable } else { @old_save.is_unreadable }
 
 pub var garden = first_garden()
 
@@ -50,57 +26,16 @@ const fast_speed = 3.0
 
 fn new_garden() -> Garden { Garden(u32(Random.below(1_000_000_000))) }
 
-fn first_garden() -> Garden {
-  garden_in(if @has_save { @saved.value } else { @old_save.value }) else new_garden()
-}
-
-fn garden_in(found: Save?) -> Garden? { restore(try found?.garden) }
-
-// Makes an old save safe from a kill, even if no move follows. It waits first, in case a kill has
-// taken a later save, which is about to come back.
-task carry_over_old_save {
-  if @old_save.value is none { return }
-  await sleep(1s)
-  if not @has_save { save() }
-}
-
-// A morning is only saved at each move, and there's no telling how long it went on after that. So
-// it comes back with its traps at rest, and never with a charge that the player has seen fade.
-fn restore(take sill: Garden) -> Garden {
-  claim if old sill.clock is not none { result == old sill }
-  claim if old sill.clock is none {
-    every place in result.pots {
-      if place.plant is some(host) {
-        host.leaves.all(it => it.trap.charge == 0 and it.trap.phase is :open | :spent)
-      }
-    }
-  }
-
-  while sill.clock is none and not sill.is_at_rest() { sill.advance() }
-  sill
-}
-
-fn save() { @saved.set(Save { garden: @garden, tab: @this_tab }) }
-
-pub live has_save_failed = @saved.has_failed
-
-// This is a toast so that it stacks with the others, above the undo button. Stet's own notice would
-// lie over them.
-task warn_of_failed_save {
-  run while @has_save_failed
-
-  warning = "Your changes couldn't be saved on this device."
-  _ = await toasts.show_with_button(warning, "OK", kind: :error, duration: 0s)
-}
+fn first_garden() -> Garden { saving.opening_sill() else new_garden() }
 
 fn save_and_offer_undo() {
   @is_own_move = true
   save()
 }
 
-// Takes over the game that another tab has saved. Only the tab that's being played in runs the day.
-fn resume() {
-  theirs = garden_in(@saved.value) else return
+// Swaps this tab's sill for one that another tab has saved, or that has come back after a kill.
+// Only the tab that's being played in runs the day.
+pub fn take_over(take theirs: Garden) {
   if theirs.last_move != @garden.last_move { @is_own_move = false }
   if theirs.evening is not none and theirs.evening != @garden.evening { hold_report() }
   @garden = theirs
@@ -109,7 +44,7 @@ fn resume() {
 
 // A save that can't be read isn't an outside change, and a day that ran on would write over it.
 task pause_for_unreadable_save {
-  run while @is_save_unreadable
+  run while saving.is_unreadable
 
   @is_paused = @garden.clock is not none
 }
@@ -277,7 +212,7 @@ pub action ask_to_compost(sleeper: Seedling) {
 
 pub fn undo() {
   // Another tab may have moved on, and this one not yet have heard.
-  @saved.read_again()
+  saving.catch_up()
   latest = copy @offer else return messages.tell(Refusal.nothing_to_undo.reason)
   @garden.undo() catch refusal { return messages.tell(refusal.reason) }
   save()

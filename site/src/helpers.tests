@@ -1,5 +1,5 @@
 // What the page's tests share. rules/helpers.tests has what needs no page.
-import json
+import json { Json }
 import test_tabs { BrowserTab, css, open_blank_tab }
 import ./rules/garden { Garden }
 
@@ -9,6 +9,12 @@ pub const save_key = "flytrap-garden"
 pub fn save_of(sill_json: Str) -> Text { `{"garden":` + sill_json + "}" }
 
 pub fn stored_save(tab: BrowserTab) -> Text? { tab.stored(:unsent, save_key) }
+
+data StoredSave is Json { garden: Garden }
+
+pub fn saved_sill(tab: BrowserTab) -> Garden {
+  json.decode<StoredSave>(stored_save(tab) else "").garden
+}
 
 // Opens the page with this text as its save, in a blank tab that may have been set up first. It
 // takes two loads, since a test can only store in :unsent once the page is open.

@@ -1,8 +1,8 @@
 // Saves that earlier versions of the page wrote. No other tests go by way of the old storage area.
 import json
 import test_tabs { BrowserTab, css, open_blank_tab, wait }
-import ./helpers { click_all, save_key, save_of, stored_save, unreadable_warning }
-import ./rules/garden { Garden }
+import ../helpers { click_all, save_key, save_of, stored_save, unreadable_warning }
+import ../rules/garden { Garden }
 
 with test_tabs
 
@@ -92,6 +92,14 @@ test "a save in the old place opens as it was, and never comes back over a later
   wait(2s)
   expect tab.is_visible(unreadable_warning) and not tab.is_visible("Honey draws flies")
   expect stored_save(tab) == "damaged"
+}
+
+test "an old save doesn't take a tab's sill back when the current save is removed" {
+  set_time_limit(1m)
+  tab = open_with_old(old_honey_and_sleeper())
+  tab.click("Moss for Mabel")
+  tab.store(:unsent, save_key, none)
+  expect tab.texts(css(".luring")) == ["Honey draws flies", "Moss draws spiders"]
 }
 
 test "a save in the old place opens even if there's no room to copy it" {
