@@ -3,7 +3,6 @@ import widgets/tabs
 import widgets/toasts
 import widgets/tooltips
 import ./art/traps
-import ./game
 import ./keys
 import ./rules/cold_frame { ColdFrame }
 import ./rules/garden { Garden }
@@ -15,6 +14,7 @@ import ./screens/guide { Guide }
 import ./screens/nursery { Nursery }
 import ./screens/shows { Shows }
 import ./screens/sill { Sill }
+import ./state/game
 import ./state/messages
 import ./state/saving
 

@@ -1,7 +1,8 @@
 // The sill's keyboard shortcuts.
 import widgets/shortcuts { Command }
-import ./game
 import ./rules/garden { PotNumber }
+import ./state/day_clock
+import ./state/game
 import ./state/lens
 
 pub type Action = tickle | play | faster | umbrella | watch(PotNumber)
@@ -24,8 +25,8 @@ pub fn press(key: KeyEvent) {
   if key.repeat or game.garden.evening is not none { return }
   match @listener.press(key, commands) else return {
     :tickle => game.tickle(lens.middle_hair)
-    :play => game.play_or_pause()
-    :faster => game.toggle_speed()
+    :play => day_clock.play_or_pause()
+    :faster => day_clock.toggle_speed()
     :umbrella => game.toggle_umbrella(lens.watched_pot)
     :watch(pot) => lens.watch_pot(pot)
   }

@@ -1,18 +1,17 @@
 // The buttons that run the day, and a line that shows how far it has got and when it will rain.
 import icons { Icon }
-import ../game
 import ../rules/seasons { Spell, day_length }
 import ../rules/ticks { per_second }
+import ../state/day_clock
+import ../state/game
 
 pub view DayBar() {
-  live has_begun = game.garden.clock is not none
-
   <div class="day-bar">
-    <button class="primary play" id="play" on.click={game.play_or_pause()}>
-      if not @has_begun {
+    <button class="primary play" id="play" on.click={day_clock.play_or_pause()}>
+      if not day_clock.has_day_begun {
         <Icon name={icons.sunrise}/>
         "Open the window"
-      } else if game.is_paused {
+      } else if day_clock.is_paused {
         <Icon name={icons.play}/>
         "Resume"
       } else {
@@ -21,11 +20,15 @@ pub view DayBar() {
       }
     </button>
     <Timeline spell={game.garden.spell} clock={game.garden.clock else 0}/>
-    <button class="ghost" aria-pressed={game.is_fast} on.click={game.toggle_speed()}>
+    <button class="ghost" aria-pressed={day_clock.is_fast} on.click={day_clock.toggle_speed()}>
       <Icon name={icons.fast_forward}/>
       "Faster"
     </button>
-    <button class="ghost" disabled={not @has_begun} on.click={game.skip_to_night()}>
+    <button
+      class="ghost"
+      disabled={not day_clock.has_day_begun}
+      on.click={day_clock.skip_to_night()}
+    >
       <Icon name={icons.moon}/>
       "Skip to night"
     </button>

@@ -2,10 +2,11 @@
 import fields
 import extra/data_table
 import widgets/dialog
-import ../game
 import ../rules/cold_frame
 import ../rules/garden { Evening, Outcome }
 import ../rules/plant
+import ../state/day_clock
+import ../state/game
 import ./early_presses { IgnoreEarlyPresses }
 import ./shows
 
@@ -59,7 +60,7 @@ fn signed(amount: Int) -> Text {
 pub view EveningReport(evening: Evening, on.breed) {
   live table = data_table.table(evening.outcomes.map(row_of), row => "{row.id}", columns)
 
-  <IgnoreEarlyPresses is_too_early={game.is_report_held}/>
+  <IgnoreEarlyPresses is_too_early={day_clock.is_report_held}/>
   <dialog.Dialog class="evening" aria-label="Night falls" on.close={game.dismiss_evening()}>
     <h2>"Night falls"</h2>
     if evening.verdict is some(verdict) { <shows.Result verdict={verdict}/> }

@@ -2,7 +2,6 @@
 import widgets/dialog
 import widgets/shortcuts
 import ../art/traps
-import ../game
 import ../keys
 import ../rules/cold_frame
 import ../rules/garden { seedling_energy }
@@ -10,6 +9,7 @@ import ../rules/insects { Insect }
 import ../rules/plant
 import ../rules/seasons { Season }
 import ../rules/trap { microcoulomb }
+import ../state/game
 import ../words
 
 pub view Guide(on.restart) {

@@ -1,12 +1,13 @@
 // A close look at one leaf, where it can be tickled.
 import icons { Icon }
 import ../art/traps
-import ../game
 import ../rules/genes { Genes }
 import ../rules/hairs
 import ../rules/leaf { Leaf }
 import ../rules/plant { LeafNumber, Plant }
 import ../rules/trap
+import ../state/day_clock
+import ../state/game
 import ../state/lens
 import ../words
 import ./scope { Scope }
@@ -44,7 +45,7 @@ view Study(plant: Plant) {
     <div><dt>"A snap costs"</dt><dd>"{@genes.snap_cost()} energy"</dd></div>
   </dl>
   <footer>
-    <button class="tickle" disabled={game.is_paused} on.click={game.tickle(lens.middle_hair)}>
+    <button class="tickle" disabled={day_clock.is_paused} on.click={game.tickle(lens.middle_hair)}>
       <Icon name={icons.feather}/>
       "Tickle"
     </button>
@@ -78,7 +79,7 @@ view LeafButton(number: LeafNumber, snaps_left: Int) {
 view CloseUp(leaf: Leaf, genes: Genes) {
   <svg
     class="close-up"
-    class.paused={game.is_paused}
+    class.paused={day_clock.is_paused}
     viewBox="-175 -128 350 262"
     role="img"
     aria-label="The trap, close up"

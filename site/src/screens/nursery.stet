@@ -1,12 +1,12 @@
 // Where plants are compared and crossed, seedlings are chosen, and the cold frame stands.
 import icons { Icon }
 import ../art/frames
-import ../game
 import ../rules/cold_frame
 import ../rules/garden { Fate, PotNumber, Refusal, seedling_energy }
 import ../rules/plant { Plant, Seedling, energy_to_flower, flower_cost }
 import ../rules/seasons { Season }
 import ../rules/trial
+import ../state/game
 import ../words
 import ./pot_picker { PotPicker }
 import ./specimen { SpecimenCard }

@@ -1,10 +1,10 @@
 // The label under a pot: how its plant is doing, and its lure and umbrella.
 import icons { Icon }
 import ../art/plants
-import ../game
 import ../rules/garden { PotNumber }
 import ../rules/plant { Plant, max_reserve, upkeep }
 import ../rules/pot { Lure, Pot }
+import ../state/game
 import ../state/lens
 import ../words
 

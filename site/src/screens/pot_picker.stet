@@ -2,8 +2,8 @@
 import icons { Icon }
 import widgets/dialog
 import ../art/traps
-import ../game
 import ../rules/garden { PotNumber }
+import ../state/game
 
 // `verb` goes before the name of a plant that's already in a pot.
 pub view PotPicker(

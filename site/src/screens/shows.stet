@@ -1,9 +1,9 @@
 // The three shows: what each asks for, how near you are, and what you've won.
 import ../art/rosettes { Rosette }
 import ../art/traps
-import ../game
 import ../rules/seasons { Season }
 import ../rules/shows { Medal, Verdict }
+import ../state/game
 import ../words
 
 pub view Shows() {

@@ -2,10 +2,11 @@
 import ../advice
 import ../art/plants
 import ../art/scenery { Light }
-import ../game
 import ../rules/garden { Garden }
 import ../rules/seasons { day_length }
 import ../rules/shows
+import ../state/day_clock
+import ../state/game
 import ../state/lens
 import ./day_bar { DayBar }
 import ./lens as lens_view { Lens }
@@ -16,9 +17,9 @@ const soil_level = scenery.sill_top - 66
 
 pub view Sill() {
   task run_clock {
-    run while not game.is_paused
+    run while not day_clock.is_paused
 
-    await game.keep_time()
+    await day_clock.keep_time()
   }
 
   <div class="sill">
@@ -63,7 +64,7 @@ view Scene() {
 
   <svg
     class="scene"
-    class.paused={game.is_paused}
+    class.paused={day_clock.is_paused}
     viewBox="0 0 {scenery.width} {scenery.height}"
     role="img"
     aria-label="Four pots on a windowsill"

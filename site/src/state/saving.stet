@@ -6,8 +6,8 @@
 import json { Json }
 import storage
 import widgets/toasts
-import ../game
 import ../rules/garden { Garden }
+import ./game
 
 // Other tabs only hear of a save that differs from the last. Naming the tab makes sure that they
 // hear of one that takes over a day without changing it.

@@ -1,6 +1,6 @@
 import test_tabs { css, open_tab, wait }
-import ./helpers { open_with, saved_sill }
-import ./rules/helpers as rules { play_day }
+import ../helpers { open_with, saved_sill }
+import ../rules/helpers as rules { play_day }
 
 with test_tabs
 
