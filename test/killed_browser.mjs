@@ -80,20 +80,20 @@ await test("whatever kind of save was last, it comes back, kill after kill", asy
 })
 
 // Darwin has honey, and Audrey and Mabel are asleep.
-async function store_in_the_old_place(browser) {
+async function store_old_save(browser) {
   const text = readFileSync("site/src/state/old_saves/sleepers.json", "utf8")
   await browser.run(text => localStorage.setItem("flytrap-garden", text), text)
 }
 
-await test("a save in the old place outlasts a kill once it has been opened", async browser => {
-  await store_in_the_old_place(browser)
+await test("an old save outlasts a kill once it has been opened", async browser => {
+  await store_old_save(browser)
   await browser.open()
   await kill_and_come_back(browser)
   assert.deepEqual(await browser.texts(".name"), ["Darwin"])
 })
 
-await test("a save in the old place doesn't come back over a new sill", async browser => {
-  await store_in_the_old_place(browser)
+await test("an old save doesn't come back over a new sill", async browser => {
+  await store_old_save(browser)
   await browser.quit()
   await browser.start()
   await browser.open()

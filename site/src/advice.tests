@@ -54,7 +54,7 @@ test "advice to wake a plant speaks of starving just when the night's upkeep wou
   if advice.lower_ascii().contains("wake") {
     for sleeper in (if named.is_empty() { sleepers } else { named }) {
       var woken = copy sleeper
-      _ = woken.sleep()
+      _ = woken.pass_night_on_sill()
       if woken.energy() <= 0 { is_deadly = true }
     }
   }

@@ -30,9 +30,9 @@ claim before Garden.compost(_) { dialog.confirm returned true }
 claim never uses Plant.new except [Garden.new, Garden.pot_seedling, Garden.rest_seedling]
 claim never uses Plant.flower except [Garden.cross]
 claim never uses Plant.tickle except [Garden.tickle]
-claim never uses Plant.sleep except [Garden.advance]
+claim never uses Plant.pass_night_on_sill except [Garden.advance]
 claim never uses Plant.sleep_in_frame except [Garden.advance]
-claim never uses Plant.settle except [ColdFrame.exchange]
+claim never uses Plant.come_to_rest except [ColdFrame.exchange]
 
 claim never uses ColdFrame.exchange except [
   Garden.pot_seedling,

@@ -29,7 +29,7 @@ expect captions(:fly, 5) == [
 expect captions(:fly, 50).has("The fly got away. Touches inside: 0 of 3.")
 expect captions(:gnat, 5).has("The gnat slipped between the teeth. Touches inside: 1 of 3.")
 
-test "a tickled leaf is quiet, for the lens to leave, only once it's said to be at rest" (
+test "the lens only leaves a tickled leaf once it's said to be resting or worn out" (
   inherited: Genes,
   gaps: List<u8>,
 ) {
@@ -38,11 +38,11 @@ test "a tickled leaf is quiet, for the lens to leave, only once it's said to be 
     _ = watched.touch(0, :tickle, edit dice)
     for _ in 0..gap {
       _ = watched.advance(inherited, edit dice)
-      if watched.is_quiet() {
+      if watched.has_nothing_to_watch() {
         expect caption(watched).starts_with("Resting.") or caption(watched).starts_with("Worn out.")
       }
     }
   }
 
-  expect watched.is_quiet()
+  expect watched.has_nothing_to_watch()
 }

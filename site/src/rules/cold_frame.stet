@@ -17,7 +17,7 @@ pub type ColdFrame { pub readonly places: [Plant?; 6] = [none, none, none, none,
   // No charge or closure is kept for when a plant wakes.
   claim every place in 0..capacity {
     if @places[place] is some(sleeper) {
-      every i in 0..3 { laws.is_still(sleeper.leaves[i]) }
+      every i in 0..3 { laws.is_empty_and_at_rest(sleeper.leaves[i]) }
     }
   }
 
@@ -39,7 +39,7 @@ pub fn ColdFrame.exchange(edit self, place: Place, take newcomer: Plant?) -> Pla
   claim laws.is_put_to_rest(old newcomer, @places[place])
   claim every other in 0..capacity { other == place or @places[other] == old @places[other] }
 
-  if edit newcomer is some(sleeper) { sleeper.settle() }
+  if edit newcomer is some(sleeper) { sleeper.come_to_rest() }
   replace(edit @places[place], newcomer)
 }
 

@@ -264,9 +264,8 @@ pub fn Garden.pot_of(self, id: Int) -> PotNumber? {
 
 pub fn Garden.snaps_today(self) -> Int { @pots.sum(it => (it.plant?.today.snaps else 0)) }
 
-// Whether no trap has a charge left to lose, or a closure to finish.
-pub fn Garden.is_at_rest(self) -> Bool {
-  @pots.all(place => (place.plant?.leaves.all(it => it.trap.is_at_rest()) else true))
+pub fn Garden.are_traps_at_rest(self) -> Bool {
+  @pots.all(it => (it.plant?.leaves.all(leaf => leaf.trap.is_at_rest()) else true))
 }
 
 // The rain that's falling now.
@@ -319,9 +318,9 @@ pub fn Garden.advance(edit self) {
   now = @clock else return
   if now < day_length {
     @clock = now + 1
-  } else if @pots.all(it => (it.plant?.is_settled() else true)) {
+  } else if @pots.all(it => (it.plant?.is_ready_for_night() else true)) {
     @end_day()
-    prove laws.sill_is_a_tick_later(old @pots, dusk) and laws.sill_has_slept(dusk, @pots)
+    prove laws.sill_is_a_tick_later(old @pots, dusk) and laws.sill_is_a_night_later(dusk, @pots)
   }
 }
 
@@ -341,7 +340,7 @@ spec fn is_one_step(before: Garden, after: Garden) -> Bool {
     and not after.has_sown_today
     and laws.frame_has_slept(before.frame, after.frame)
     and any dusk: [Pot; 4] {
-      laws.sill_is_a_tick_later(before.pots, dusk) and laws.sill_has_slept(dusk, after.pots)
+      laws.sill_is_a_tick_later(before.pots, dusk) and laws.sill_is_a_night_later(dusk, after.pots)
     }
 }
 
@@ -395,17 +394,17 @@ spec fn leads_to(first: Garden, last: Garden, steps: Int) -> Bool {
 
 fn Garden.end_day(edit self) {
   proved require @clock is not none
-  claim laws.sill_has_slept(old @pots, @pots) and laws.frame_has_slept(old @frame, @frame)
+  claim laws.sill_is_a_night_later(old @pots, @pots) and laws.frame_has_slept(old @frame, @frame)
   claim @day == old @day + 1 and @clock is none and not @has_sown_today
   claim @tray == old @tray and keeps_records(old @records, @records)
 
   var outcomes = List<Outcome>()
   for number in 0..4 {
-    invariant every done in 0..number { laws.pot_has_slept(old @pots[done], @pots[done]) }
+    invariant every done in 0..number { laws.pot_is_a_night_later(old @pots[done], @pots[done]) }
     invariant every later in number..4 { @pots[later] == old @pots[later] }
 
-    edit sleeper = @pots[number].plant else continue
-    outcome = pass_night(edit sleeper)
+    edit host = @pots[number].plant else continue
+    outcome = pass_night(edit host)
 
     // Its umbrella comes down too, so that another plant can have it.
     if outcome.energy <= 0 { @pots[number] = Pot {} }
@@ -436,11 +435,11 @@ fn Garden.hold_show(edit self) -> Verdict? {
 
 pub fn Garden.has_every_gold(self) -> Bool { @records.all(record => record?.medal() == :gold) }
 
-fn pass_night(edit sleeper: Plant) -> Outcome {
-  (tally, spent, at_dusk) = (sleeper.today, sleeper.spent(), sleeper.energy())
-  new_leaves = sleeper.sleep()
-  energy = sleeper.energy()
-  (id, name) = (sleeper.seedling.id, sleeper.seedling.name)
+fn pass_night(edit host: Plant) -> Outcome {
+  (tally, spent, at_dusk) = (host.today, host.spent(), host.energy())
+  new_leaves = host.pass_night_on_sill()
+  energy = host.energy()
+  (id, name) = (host.seedling.id, host.seedling.name)
   Outcome { id, name, tally, spent, overnight: at_dusk - energy, new_leaves, energy }
 }
 
@@ -507,7 +506,7 @@ pub fn Garden.cross(edit self, first: PotNumber, second: PotNumber) {
   @last_move = none
 }
 
-spec fn energy_in(place: Pot) -> Int { place.plant?.exact_energy() else 0 }
+spec fn energy_in(pot: Pot) -> Int { pot.plant?.exact_energy() else 0 }
 
 spec fn is_same_but_for_energy(before: Pot, after: Pot) -> Bool {
   earlier = before.plant else return after.plant is none

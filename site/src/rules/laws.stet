@@ -169,7 +169,7 @@ pub spec fn new_leaves(before: Plant, after: Plant) -> Int {
     + (if is_regrown(before.leaves[2], after.leaves[2]) { 1 } else { 0 })
 }
 
-pub spec fn plant_has_slept(before: Plant, after: Plant) -> Bool {
+pub spec fn plant_is_a_night_later(before: Plant, after: Plant) -> Bool {
   left = before.exact_energy() - plant.upkeep - new_leaves(before, after) * plant.leaf_cost
   after.seedling == before.seedling
     and not after.is_drowsy
@@ -180,7 +180,7 @@ pub spec fn plant_has_slept(before: Plant, after: Plant) -> Bool {
 }
 
 // Nobody is on it, and it has no charge to lose and no closure to finish.
-pub spec fn is_still(seen: Leaf) -> Bool {
+pub spec fn is_empty_and_at_rest(seen: Leaf) -> Bool {
   seen.visitor is none and seen.trap.charge == 0 and seen.trap.phase is :open | :spent
 }
 
@@ -191,7 +191,7 @@ pub spec fn has_come_to_rest(before: Plant, after: Plant) -> Bool {
     and after.exact_energy() == before.exact_energy()
     and every i in 0..3 {
       (earlier, later) = (before.leaves[i], after.leaves[i])
-      is_still(later)
+      is_empty_and_at_rest(later)
         and later.trap.snaps_left == earlier.trap.snaps_left
         and later.log == earlier.log
     }
@@ -214,18 +214,18 @@ pub spec fn pot_is_a_tick_later(before: Pot, after: Pot) -> Bool {
 }
 
 // A plant dies just when the night's upkeep takes the last of its energy.
-pub spec fn pot_has_slept(before: Pot, after: Pot) -> Bool {
-  sleeper = before.plant else return after.plant is none
-  woken = after.plant else return sleeper.exact_energy() <= plant.upkeep
-  woken.exact_energy() > 0 and plant_has_slept(sleeper, woken)
+pub spec fn pot_is_a_night_later(before: Pot, after: Pot) -> Bool {
+  earlier = before.plant else return after.plant is none
+  later = after.plant else return earlier.exact_energy() <= plant.upkeep
+  later.exact_energy() > 0 and plant_is_a_night_later(earlier, later)
 }
 
 pub spec fn sill_is_a_tick_later(before: [Pot; 4], after: [Pot; 4]) -> Bool {
   every number in 0..4 { pot_is_a_tick_later(before[number], after[number]) }
 }
 
-pub spec fn sill_has_slept(before: [Pot; 4], after: [Pot; 4]) -> Bool {
-  every number in 0..4 { pot_has_slept(before[number], after[number]) }
+pub spec fn sill_is_a_night_later(before: [Pot; 4], after: [Pot; 4]) -> Bool {
+  every number in 0..4 { pot_is_a_night_later(before[number], after[number]) }
 }
 
 // A plant has gone into the frame at rest, or there was none to go in.

@@ -192,8 +192,8 @@ fn Leaf.end_move(edit self, genes: Genes, edit dice: Dice) -> Event? {
 }
 
 // Lets time pass with nobody on it and no rain, until its trap is at rest.
-pub fn Leaf.settle(edit self, genes: Genes) {
-  claim laws.is_still(self)
+pub fn Leaf.come_to_rest(edit self, genes: Genes) {
+  claim laws.is_empty_and_at_rest(self)
   claim @trap.snaps_left == old @trap.snaps_left and @log == old @log
 
   @visitor = none
@@ -205,7 +205,7 @@ pub fn Leaf.settle(edit self, genes: Genes) {
 
 // Whether nobody is on it, nothing has happened to it for a couple of seconds, and it has got over
 // any tickle.
-pub fn Leaf.is_quiet(self) -> Bool {
+pub fn Leaf.has_nothing_to_watch(self) -> Bool {
   if @visitor is not none or @log.any(entry => @now - entry.at < 2 * per_second) { return false }
   was_tickled = @log.any(entry => entry.event is :touch(touch) and touch.cause == :tickle)
   not was_tickled or (@trap.phase is :open | :spent and @trap.charge <= trap.faint_charge)

@@ -103,9 +103,7 @@ fn card_of(real: Plant) -> Card {
   Card { id: real.seedling.id, energy: real.energy(), snaps, is_drowsy: real.is_drowsy }
 }
 
-fn cards_on(sill: Garden) -> List<Card?> {
-  sill.pots.map(place => place.plant.map(it => card_of(it)))
-}
+fn cards_on(sill: Garden) -> List<Card?> { sill.pots.map(pot => pot.plant.map(it => card_of(it))) }
 
 // Usually one of these, and now and then a plant that may be anywhere, or gone.
 fn one_of(ids: [Int], edit dice: Dice) -> Int {

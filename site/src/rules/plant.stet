@@ -17,7 +17,7 @@ pub const max_reserve = 100
 
 pub type LeafNumber = Int where 0 <= it < 3
 
-// Who a plant is, which is settled while it's still a seed. A wild one has no parents.
+// Who a plant is, which is fixed while it's still a seed. A wild one has no parents.
 pub data Seedling is Json {
   key id: Int,
   name: Text,
@@ -150,7 +150,7 @@ fn Plant.advance_leaf(edit self, number: LeafNumber, drop_gap: Int?, edit dice: 
   }
 }
 
-// The insect settles on any leaf that's open and empty, and passes by if there's none.
+// The insect lands on any leaf that's open and empty, and passes by if there's none.
 pub fn Plant.welcome(edit self, insect: Insect, edit dice: Dice) {
   claim laws.has_only_gained_visitors(old self, self)
 
@@ -161,18 +161,19 @@ pub fn Plant.welcome(edit self, insect: Insect, edit dice: Dice) {
   }
 }
 
-// Whether every visitor has gone, and no trap is still closed.
-pub fn Plant.is_settled(self) -> Bool {
+// Whether every visitor has gone, and no trap is still closed. Its traps needn't be at rest, since
+// one can go on fading or reopening in the morning.
+pub fn Plant.is_ready_for_night(self) -> Bool {
   @leaves.all(it => it.visitor is none and it.trap.phase is :open | :reopening | :spent)
 }
 
 // Waits until every charge has gone and every closure has finished, which costs nothing more.
-pub fn Plant.settle(edit self) {
+pub fn Plant.come_to_rest(edit self) {
   claim laws.has_come_to_rest(old self, self)
 
-  @leaves[0].settle(@seedling.genes)
-  @leaves[1].settle(@seedling.genes)
-  @leaves[2].settle(@seedling.genes)
+  @leaves[0].come_to_rest(@seedling.genes)
+  @leaves[1].come_to_rest(@seedling.genes)
+  @leaves[2].come_to_rest(@seedling.genes)
 }
 
 pub fn Plant.can_flower(self) -> Bool { not @is_drowsy and @energy() >= energy_to_flower }
@@ -190,8 +191,8 @@ pub fn Plant.flower(edit self) {
 
 // The night takes its upkeep, and each spent leaf is replaced if there's energy to spare. The plant
 // has starved if it's left with none. Returns the number of new leaves.
-pub fn Plant.sleep(edit self) -> Int {
-  claim laws.plant_has_slept(old self, self)
+pub fn Plant.pass_night_on_sill(edit self) -> Int {
+  claim laws.plant_is_a_night_later(old self, self)
   claim result == laws.new_leaves(old self, self)
 
   // A leaf that's still alive gets no snaps back.

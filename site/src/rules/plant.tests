@@ -62,7 +62,7 @@ test "a spent leaf is replaced overnight, and a worn one isn't" {
   var plant = Plant(keen, 100)
   waste_snaps(edit plant, 0, 4)
   waste_snaps(edit plant, 1, 1)
-  expect plant.sleep() == 1
+  expect plant.pass_night_on_sill() == 1
   expect plant.leaves.map(it => it.trap.snaps_left) == [4, 3, 4]
   expect plant.energy() == 100 - 60 - 3 - 10 and plant.today == Tally {}
 }
@@ -70,15 +70,15 @@ test "a spent leaf is replaced overnight, and a worn one isn't" {
 test "a plant that can't afford a new leaf goes without" {
   var plant = Plant(keen, 61)
   waste_snaps(edit plant, 0, 4)
-  expect plant.sleep() == 0 and plant.energy() == 10
+  expect plant.pass_night_on_sill() == 0 and plant.energy() == 10
 }
 
 test "no more than a hundred is kept overnight" {
   var plant = Plant(keen, 130)
-  expect plant.sleep() == 0 and plant.energy() == 100
+  expect plant.pass_night_on_sill() == 0 and plant.energy() == 100
 }
 
-test "settling leaves the traps just as waiting would" (tickles: List<(LeafNumber, u8)>) {
+test "coming to rest leaves the traps just as waiting would" (tickles: List<(LeafNumber, u8)>) {
   var plant = Plant(keen, 50), dice = Dice(1)
   for (number, pause) in tickles[..min(tickles.size, 12)] {
     for _ in 0..pause % 32 { plant.advance(none, edit dice) }
@@ -87,7 +87,7 @@ test "settling leaves the traps just as waiting would" (tickles: List<(LeafNumbe
 
   var waited = copy plant
   pass(edit waited, 45, edit dice)
-  plant.settle()
+  plant.come_to_rest()
   expect plant.leaves.map(it => it.trap) == waited.leaves.map(it => it.trap)
   expect (plant.energy(), plant.today) == (waited.energy(), waited.today)
 }
@@ -99,5 +99,5 @@ test "a night in the frame takes 1 and grows no leaf, and it takes one on the si
   expect plant.energy() == 100 - 48 - 1 and plant.today == Tally {}
   expect plant.leaves.map(it => it.trap.snaps_left) == [0, 4, 4]
   expect plant.is_drowsy and not plant.can_flower()
-  expect plant.sleep() == 1 and plant.can_flower()
+  expect plant.pass_night_on_sill() == 1 and plant.can_flower()
 }

@@ -1,4 +1,4 @@
-// A place on the sill, and what reaches the plant that stands there.
+// A pot on the sill, and what reaches the plant that stands there.
 import json { Json }
 import ./dice { Dice }
 import ./insects { Insect }

@@ -7,7 +7,7 @@ import ./ticks { per_second }
 pub const day_length = 40 * per_second
 pub const days_per_season = 4
 
-// The first day is 1. The plants sleep through each winter, so it has no days.
+// The first day is 1. Nothing grows in winter, so it has no days.
 pub type Day = Int where it >= 1
 
 // On average, a drop hits each leaf once in `drop_gap` ticks.

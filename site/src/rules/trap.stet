@@ -60,6 +60,7 @@ pub fn Trap.new() -> Trap {
   Trap {}
 }
 
+// Whether it has no charge to lose and no closure to finish. "At rest" always means this.
 pub fn Trap.is_at_rest(self) -> Bool { @phase is :open | :spent and @charge == 0 }
 
 // What's left of a charge one tick later.

@@ -72,8 +72,8 @@ test "the chart draws a touch at two thirds of the threshold, and a snap above i
 
 test "the hairs are drawn where the plant's genes put them" {
   tab = open_tab("/")
-  for place in ["-34 -42", "-52 0", "-44 42", "34 -42", "52 0", "44 42"] {
-    expect tab.count(css(".lens .hair[transform='translate({place})']")) == 1
+  for spot in ["-34 -42", "-52 0", "-44 42", "34 -42", "52 0", "44 42"] {
+    expect tab.count(css(".lens .hair[transform='translate({spot})']")) == 1
   }
 }
 

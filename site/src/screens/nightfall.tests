@@ -87,18 +87,18 @@ fn begin(tab: BrowserTab, press: Press) {
   match press {
     :key(name) => tab.key_down(name)
     :click(label) => {
-      (x, y) = place_of(tab, label)
+      (x, y) = point_of(tab, label)
       tab.point_at(report(), x, y)
       tab.pointer_down()
     }
     :tap(label) => {
-      (x, y) = place_of(tab, label)
+      (x, y) = point_of(tab, label)
       tab.finger_down(report(), x, y)
     }
   }
 }
 
-fn place_of(tab: BrowserTab, label: Str) -> (F64, F64) {
+fn point_of(tab: BrowserTab, label: Str) -> (F64, F64) {
   if label == outside { (-6.0, -6.0) } else { from_report(tab, tab.bounding_box(label)) }
 }
 

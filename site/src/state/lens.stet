@@ -22,6 +22,6 @@ pub fn follow(is_on: Bool) { @is_following = is_on }
 // in the middle of a visit or a tickle.
 pub fn follow_insects(sill: Garden) {
   host = sill.pots[@watched_pot].plant else return
-  if not host.leaves[@watched_leaf].is_quiet() { return }
+  if not host.leaves[@watched_leaf].has_nothing_to_watch() { return }
   @watched_leaf = host.leaves.find_where(it => it.visitor?.activity == :arriving) else return
 }

@@ -69,7 +69,7 @@ fn old_honey_and_sleeper() -> Text {
   save_of(json.encode(played))
 }
 
-test "a save in the old place opens as it was, and never comes back over a later one" {
+test "an old save opens as it was, and never comes back over a later one" {
   set_time_limit(2m)
   tab = open_with_old(old_honey_and_sleeper())
   tab.set_frame_rate(4)
@@ -102,7 +102,7 @@ test "an old save doesn't take a tab's sill back when the current save is remove
   expect tab.texts(css(".luring")) == ["Honey draws flies", "Moss draws spiders"]
 }
 
-test "a save in the old place opens even if there's no room to copy it" {
+test "an old save opens even if there's no room to copy it" {
   set_time_limit(1m)
   tab = open_blank_tab()
   tab.store(:local, save_key, old_honey_and_sleeper())
@@ -114,7 +114,7 @@ test "a save in the old place opens even if there's no room to copy it" {
   expect tab.texts(css(".name")) == ["Darwin", "Mabel"] and tab.is_visible("Honey draws flies")
 }
 
-test "a save in the old place that can't be read is told of until the next move, and is kept" {
+test "an old save that can't be read is told of until the next move, and is kept" {
   set_time_limit(1m)
   bad = old_honey_and_sleeper().first_bytes(200)
   tab = open_with_old(bad)

@@ -65,7 +65,7 @@ fn restore(take sill: Garden) -> Garden {
     }
   }
 
-  while sill.clock is none and not sill.is_at_rest() { sill.advance() }
+  while sill.clock is none and not sill.are_traps_at_rest() { sill.advance() }
   sill
 }
 
