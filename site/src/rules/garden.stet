@@ -4,13 +4,15 @@ import ./cold_frame { ColdFrame, Nap }
 import ./dice { Dice }
 import ./genes { Genes }
 import ./hairs { Hair }
-import ./laws
+import ./laws { frame_places }
 import ./leaf { Leaf }
 import ./plant { LeafNumber, Plant, Seedling, Tally }
 import ./pot { Lure, Pot }
 import ./seasons { Day, Rain, Season, Spell, day_length }
 import ./shows { Verdict }
 import ./tray { Tray }
+
+part garden/specs
 
 pub const umbrellas = 2
 const founders_energy = 60
@@ -91,10 +93,10 @@ pub type Garden {
     if @pots[number].plant is some(host) { has_left_the_tray(host.seedling.id, @tray) }
   }
   // Nor is a sleeper, and no plant is in two pots, in two of the frame's places, or in one of each.
-  claim every place in 0..6 {
+  claim every place in 0..frame_places {
     if @frame.places[place] is some(sleeper) { has_left_the_tray(sleeper.seedling.id, @tray) }
   }
-  claim every later in 0..10 {
+  claim every later in 0..positions {
     if plant_at(@pots, @frame, later) is some(host) {
       every earlier in 0..later {
         plant_at(@pots, @frame, earlier)?.seedling.id != host.seedling.id
@@ -136,7 +138,7 @@ pub type Garden {
   // Nor does it gain by being moved, and a plant that wasn't there before has come from the tray.
   // Undo claims the same, with the compost in place of the tray.
   claim every pub method except [run_until_night, undo] {
-    every at in 0..10 {
+    every at in 0..positions {
       if plant_at(@pots, @frame, at) is some(later) {
         is_accounted_for(later, old self, @day > old @day)
       }
@@ -144,7 +146,7 @@ pub type Garden {
   }
   // Only the night and the compost take a plant away, and their own claims say which.
   claim every pub method except [advance, run_until_night, pot_seedling, compost] {
-    every at in 0..10 { is_kept(plant_at(old @pots, old @frame, at), self) }
+    every at in 0..positions { is_kept(plant_at(old @pots, old @frame, at), self) }
   }
   // Only time ends a day, and only a sowing uses up the morning's.
   claim every pub method except [advance, run_until_night] {
@@ -178,68 +180,6 @@ pub type Garden {
   claim every pub method { @day == old @day or @last_move is none }
 
 pub Garden is Json
-
-spec fn keeps_records(before: [Verdict?; 3], after: [Verdict?; 3]) -> Bool {
-  every i in 0..3 {
-    if before[i] is some(best) { after[i] is some(later) and later.score >= best.score }
-  }
-}
-
-// Counts through the four pots, and then through the frame's six places.
-spec fn plant_at(pots: [Pot; 4], frame: ColdFrame, at: Int) -> Plant? {
-  require 0 <= at < 10
-
-  if at < 4 { pots[at].plant } else { frame.places[at - 4] }
-}
-
-spec fn is_accounted_for(later: Plant, before: Garden, is_overnight: Bool) -> Bool {
-  was_planted(later, before, is_overnight)
-    or (before.tray.seedlings.has(later.seedling) and is_fresh(later))
-}
-
-spec fn was_planted(later: Plant, before: Garden, is_overnight: Bool) -> Bool {
-  any at in 0..10 {
-    plant_at(before.pots, before.frame, at) is some(earlier)
-      and laws.has_gained_nothing(earlier, later, is_overnight)
-  }
-}
-
-spec fn was_just_composted(later: Plant, before: Garden) -> Bool {
-  before.last_move is some(move)
-    and move.kind is :compost(earlier)
-    and laws.has_gained_nothing(earlier, later, false)
-}
-
-spec fn is_fresh(young: Plant) -> Bool {
-  young.exact_energy() == 25
-    and not young.is_drowsy
-    and every i in 0..3 { young.leaves[i].trap.snaps_left == 4 }
-}
-
-spec fn is_kept(owned: Plant?, after: Garden) -> Bool {
-  earlier = owned else return true
-  any at in 0..10 {
-    plant_at(after.pots, after.frame, at)?.seedling == earlier.seedling
-  }
-}
-
-spec fn has_way_back(move: FrameMove, pots: [Pot; 4], frame: ColdFrame, seeds: Tray) -> Bool {
-  match move.kind {
-    :rest(number, _, _) =>
-      pots[number].plant is none and frame.places[move.place]?.seedling.name == move.name
-    :wake(number) => pots[number].plant?.seedling.name == move.name
-    :compost(sleeper) => sleeper.seedling.name == move.name
-      and frame.places[move.place] is none
-      and has_left_the_tray(sleeper.seedling.id, seeds)
-      and every at in 0..10 {
-        plant_at(pots, frame, at)?.seedling.id != sleeper.seedling.id
-      }
-  }
-}
-
-spec fn has_left_the_tray(id: Int, seeds: Tray) -> Bool {
-  id < seeds.next_id and seeds.seedlings.all(it => it.id != id)
-}
 
 // Each founder is a passable start for one of the three seasons.
 pub fn Garden.new(seed: u32) -> Garden {
@@ -324,26 +264,6 @@ pub fn Garden.advance(edit self) {
   }
 }
 
-// A tick has passed for every plant. If that ended the day, so has a night, and it's a morning on
-// which nothing has been sown.
-spec fn is_one_step(before: Garden, after: Garden) -> Bool {
-  if after.day == before.day {
-    return laws.sill_is_a_tick_later(before.pots, after.pots)
-      and (after.clock is none) == (before.clock is none)
-      and after.has_sown_today == before.has_sown_today
-      and after.frame == before.frame
-  }
-
-  before.clock == day_length
-    and after.day == before.day + 1
-    and after.clock is none
-    and not after.has_sown_today
-    and laws.frame_has_slept(before.frame, after.frame)
-    and any dusk: [Pot; 4] {
-      laws.sill_is_a_tick_later(before.pots, dusk) and laws.sill_is_a_night_later(dusk, after.pots)
-    }
-}
-
 fn Garden.advance_pots(edit self) {
   claim laws.sill_is_a_tick_later(old @pots, @pots)
   claim self == Garden { ..old self, pots: @pots, dice: @dice }
@@ -379,16 +299,6 @@ pub fn Garden.run_until_night(edit self) {
 
     @advance()
     spec steps += 1
-  }
-}
-
-// A count with no upper limit, which a plain Int in an `any` would have.
-spec data Steps { count: Int }
-
-spec fn leads_to(first: Garden, last: Garden, steps: Int) -> Bool {
-  if steps <= 0 { return last == first }
-  any before: Garden {
-    leads_to(first, before, steps - 1) and is_one_step(before, last)
   }
 }
 
@@ -504,15 +414,6 @@ pub fn Garden.cross(edit self, first: PotNumber, second: PotNumber) {
   @pots[second].plant = father
   @has_sown_today = true
   @last_move = none
-}
-
-spec fn energy_in(pot: Pot) -> Int { pot.plant?.exact_energy() else 0 }
-
-spec fn is_same_but_for_energy(before: Pot, after: Pot) -> Bool {
-  earlier = before.plant else return after.plant is none
-  after.plant is some(later)
-    and (later.seedling, later.leaves, later.today, later.is_drowsy)
-      == (earlier.seedling, earlier.leaves, earlier.today, earlier.is_drowsy)
 }
 
 // `fate` is for whatever was in the pot.
@@ -656,7 +557,7 @@ pub fn Garden.undo(edit self) {
 
   // It never changes the day, the tray or the rosettes, and no plant gains by it.
   claim self == Garden { ..old self, pots: @pots, frame: @frame, last_move: @last_move }
-  claim every at in 0..10 {
+  claim every at in 0..positions {
     if plant_at(@pots, @frame, at) is some(later) {
       was_planted(later, old self, false) or was_just_composted(later, old self)
     }
@@ -679,61 +580,4 @@ pub fn Garden.undo(edit self) {
   }
 
   @last_move = none
-}
-
-// The plant had an umbrella, and other pots have them all.
-spec fn lacks_umbrella(move: FrameMove, pots: [Pot; 4]) -> Bool {
-  move.kind is :rest(number, _, true)
-    and not pots[number].has_umbrella
-    and pots.count(it => it.has_umbrella) == umbrellas
-}
-
-spec fn is_taken_back(move: FrameMove, before: Garden, after: Garden) -> Bool {
-  lying = before.frame.places[move.place]
-  match move.kind {
-    :rest(number, lure, has_umbrella) => is_repotted(before.pots, after.pots, number, Pot {
-      plant: lying,
-      lure,
-      has_umbrella,
-    }) and is_refilled(before.frame, after.frame, move.place, none)
-    :wake(number) => {
-      left = if lying is none { Pot {} } else { Pot { ..before.pots[number], plant: lying } }
-      is_repotted(before.pots, after.pots, number, left)
-        and is_refilled(before.frame, after.frame, move.place, before.pots[number].plant)
-    }
-    :compost(sleeper) =>
-      after.pots == before.pots and is_refilled(before.frame, after.frame, move.place, sleeper)
-  }
-}
-
-spec fn is_repotted(before: [Pot; 4], after: [Pot; 4], number: PotNumber, filled: Pot) -> Bool {
-  every other in 0..4 {
-    after[other] == (if other == number { filled } else { before[other] })
-  }
-}
-
-spec fn has_room(frame: ColdFrame) -> Bool {
-  any place in 0..6 { frame.places[place] is none }
-}
-
-spec fn is_asleep(id: Int, frame: ColdFrame) -> Bool {
-  any place in 0..6 { frame.places[place]?.seedling.id == id }
-}
-
-// That place now has the newcomer, at rest, and the others are as they were.
-spec fn is_refilled(
-  before: ColdFrame,
-  after: ColdFrame,
-  place: cold_frame.Place,
-  newcomer: Plant?,
-) -> Bool {
-  laws.is_put_to_rest(newcomer, after.places[place]) and every other in 0..6 {
-    other == place or after.places[other] == before.places[other]
-  }
-}
-
-spec fn has_taken_in(before: ColdFrame, after: ColdFrame, newcomer: Plant?) -> Bool {
-  any place in 0..6 {
-    before.places[place] is none and is_refilled(before, after, place, newcomer)
-  }
 }

@@ -11,6 +11,10 @@ import ./trap { Trap, threshold, touch_charge }
 // The rest of this file goes by these names, and README.md by the numbers.
 claim trap.snaps_per_leaf == 4 and trap.struggles_to_digest == 3
 
+// This is written out on purpose, and isn't `cold_frame.capacity`, so that a proof fails if the
+// frame's size changes.
+pub const frame_places = 6
+
 pub spec fn has_closed(before: Trap, after: Trap) -> Bool {
   before.phase != :closing and after.phase == :closing
 }
@@ -197,6 +201,7 @@ pub spec fn has_come_to_rest(before: Plant, after: Plant) -> Bool {
     }
 }
 
+// The 1 is written out on purpose too, to pin the frame's upkeep.
 pub spec fn has_slept_in_frame(before: Plant, after: Plant) -> Bool {
   (after.seedling, after.leaves) == (before.seedling, before.leaves)
     and after.is_drowsy
@@ -242,7 +247,7 @@ pub spec fn place_has_slept(before: Plant?, after: Plant?) -> Bool {
 }
 
 pub spec fn frame_has_slept(before: ColdFrame, after: ColdFrame) -> Bool {
-  every place in 0..6 { place_has_slept(before.places[place], after.places[place]) }
+  every place in 0..frame_places { place_has_slept(before.places[place], after.places[place]) }
 }
 
 // What must never happen, however the rules above are worded.
