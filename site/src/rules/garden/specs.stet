@@ -2,8 +2,9 @@
 // a night. Don't merge one with the code that it checks, or a slip would change both.
 part of garden
 
-// Where the plants are. Positions count through the four pots, and then through the frame's places.
+// These say where the plants are.
 
+// Positions count through the four pots, and then through the frame's places.
 const positions = 4 + frame_places
 
 spec fn plant_at(pots: [Pot; 4], frame: ColdFrame, at: Int) -> Plant? {
@@ -23,7 +24,7 @@ spec fn has_left_the_tray(id: Int, seeds: Tray) -> Bool {
   id < seeds.next_id and seeds.seedlings.all(it => it.id != id)
 }
 
-// Where a plant has come from, and that it gained nothing on the way.
+// These say where a plant has come from, and that it gained nothing on the way.
 
 spec fn is_accounted_for(later: Plant, before: Garden, is_overnight: Bool) -> Bool {
   was_planted(later, before, is_overnight)
@@ -50,7 +51,7 @@ spec fn is_fresh(young: Plant) -> Bool {
     and every i in 0..3 { young.leaves[i].trap.snaps_left == 4 }
 }
 
-// What time does.
+// These say what time does.
 
 // A tick has passed for every plant. If that ended the day, so has a night, and it's a morning on
 // which nothing has been sown.
@@ -88,7 +89,7 @@ spec fn keeps_records(before: [Verdict?; 3], after: [Verdict?; 3]) -> Bool {
   }
 }
 
-// What a cross costs.
+// These say what a cross costs.
 
 spec fn energy_in(pot: Pot) -> Int { pot.plant?.exact_energy() else 0 }
 
@@ -99,7 +100,7 @@ spec fn is_same_but_for_energy(before: Pot, after: Pot) -> Bool {
       == (earlier.seedling, earlier.leaves, earlier.today, earlier.is_drowsy)
 }
 
-// What a move does to the frame.
+// These say what a move does to the frame.
 
 spec fn has_room(frame: ColdFrame) -> Bool {
   any place in 0..frame_places { frame.places[place] is none }
@@ -127,7 +128,7 @@ spec fn has_taken_in(before: ColdFrame, after: ColdFrame, newcomer: Plant?) -> B
   }
 }
 
-// When a move can be undone, and what undoing it does.
+// These say when a move can be undone, and what undoing it does.
 
 spec fn has_way_back(move: FrameMove, pots: [Pot; 4], frame: ColdFrame, seeds: Tray) -> Bool {
   match move.kind {
