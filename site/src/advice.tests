@@ -4,7 +4,6 @@ import ./helpers { advice_shown, click_all, condition, open_with, skip_day }
 import ./rules/garden { PotNumber }
 import ./rules/genes { Genes }
 import ./rules/helpers as rules { play_day }
-import ./rules/seasons
 import ./rules/trial
 
 // A morning with these pots' plants asleep. Audrey and Mabel have that energy, and Darwin has 60.
@@ -18,12 +17,7 @@ fn morning(day: Int, audrey: Int, mabel: Int, rested: [Int]) -> Garden {
 }
 
 // What the sill's screen shows.
-fn advice_on(sill: Garden) -> Text {
-  asleep = sill.frame.sleepers().map(it => it.seedling)
-  awake = sill.pots.filter_map(it => it.plant?.seedling)
-  is_show_day = seasons.is_show_day(sill.day)
-  for_now(sill, if is_show_day { shows.best_left_out(sill.season(), asleep, awake) } else { none })
-}
+fn advice_on(sill: Garden) -> Text { for_now(sill, lineup_on(sill)?.left_out()) }
 
 test "a sleeper that's named has its energy told from 3 down" {
   for energy in [-2, 0, 1, 2, 3] {
@@ -33,6 +27,13 @@ test "a sleeper that's named has its energy told from 3 down" {
 
   expect advice_on(morning(4, 4, 1, [2, 0]))
     == "Audrey would score 41 at tonight's show, but is asleep in the cold frame. Wake it in the nursery."
+}
+
+test "no sleeper is named once the window is open, when it's too late to wake one" {
+  var sill = morning(4, 60, 60, [0])
+  expect advice_on(sill).contains("Audrey")
+  sill.open_window()
+  expect not advice_on(sill).contains("Audrey")
 }
 
 test "the advice on a bare sill warns of any sleeper that's too weak to wake" {

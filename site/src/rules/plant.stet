@@ -176,6 +176,9 @@ pub fn Plant.come_to_rest(edit self) {
   @leaves[2].come_to_rest(@seedling.genes)
 }
 
+// Whether a night on the sill would starve it as it is now.
+pub fn Plant.must_eat_before_night(self) -> Bool { @energy() <= upkeep }
+
 pub fn Plant.can_flower(self) -> Bool { not @is_drowsy and @energy() >= energy_to_flower }
 
 pub fn Plant.flower(edit self) {

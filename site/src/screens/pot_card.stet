@@ -2,7 +2,7 @@
 import icons { Icon }
 import ../art/plants
 import ../rules/garden { PotNumber }
-import ../rules/plant { Plant, max_reserve, upkeep }
+import ../rules/plant { Plant, max_reserve }
 import ../rules/pot { Lure, Pot }
 import ../state/game
 import ../state/lens
@@ -32,7 +32,7 @@ pub view PotCard(number: PotNumber, pot: Pot) {
 
 view Health(plant: Plant, on.pick) {
   live energy = plant.energy()
-  live is_starving = @energy <= upkeep
+  live is_starving = plant.must_eat_before_night()
 
   <header>
     <button class="plain name" on.click={on.pick()}>{plant.seedling.name}</button>

@@ -4,7 +4,6 @@ import ../art/plants
 import ../art/scenery { Light }
 import ../rules/garden { Garden }
 import ../rules/seasons { day_length }
-import ../rules/shows
 import ../state/day_clock
 import ../state/game
 import ../state/lens
@@ -38,16 +37,9 @@ pub view Sill() {
 }
 
 view Advice() {
-  // The sill changes at every tick, and these seldom do, so the judges' trials aren't run again.
-  live season = game.garden.season()
-  live awake = game.garden.pots.filter_map(it => it.plant?.seedling)
-  live asleep = game.garden.frame.places.filter_map(it => it?.seedling)
-  live is_show_morning = game.garden.clock is none and seasons.is_show_day(game.garden.day)
-  live left_out = if @is_show_morning {
-    shows.best_left_out(@season, @asleep, @awake)
-  } else {
-    none
-  }
+  // These are two values so that the slow one is only worked out when the lineup changes.
+  live lineup = advice.lineup_on(game.garden)
+  live left_out = @lineup?.left_out()
 
   <p class="advice">{advice.for_now(game.garden, @left_out)}</p>
 }
