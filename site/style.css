@@ -23,9 +23,6 @@ h1, h2, h3 { font-family: var(--font-heading) }
 .masthead [role="tablist"] { margin: 0 }
 .unreadable { margin-bottom: 0.9rem }
 main [role="tabpanel"] { margin: 0; padding: 0 }
-/* A message that ran to a second line would reach the Tickle button. */
-.toasts { width: min(28rem, 100vw - 2rem) }
-.toasts.above-undo { --toasts-inset: auto 1rem 4.25rem auto }
 /* The warning about a failed save stays, so there's room to scroll clear of it. */
 .page.unsaved { padding-bottom: 7rem }
 

@@ -1,6 +1,5 @@
 import widgets/dialog
 import widgets/tabs
-import widgets/toasts
 import widgets/tooltips
 import ./art/traps
 import ./keys
@@ -10,6 +9,7 @@ import ./rules/plant { Plant }
 import ./rules/pot { Pot }
 import ./rules/seasons
 import ./screens/evening { EveningReport }
+import ./screens/floating { Toasts }
 import ./screens/guide { Guide }
 import ./screens/nursery { Nursery }
 import ./screens/shows { Shows }
@@ -103,7 +103,7 @@ view Page() {
       <EveningReport evening={evening} on.breed={@screen = :nursery}/>
     }
     <dialog.ConfirmDialog/>
-    <toasts.ToastList class.above-undo={@screen == :nursery and game.offer is not none}/>
+    <Toasts is_in_nursery={@screen == :nursery}/>
     <tooltips.Tooltips/>
   </div>
 }

@@ -1,4 +1,3 @@
-// The undo button, the messages and the warning about a failed save, which all float over the page.
 import test_tabs { BrowserTab, css, open_tab, wait }
 import ../helpers { click_all, in_pot, save_warning }
 

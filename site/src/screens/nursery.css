@@ -25,10 +25,6 @@ h2 { font-size: 1.3rem }
 .condition dd { font-size: 0.88rem; font-weight: 600; font-variant-numeric: tabular-nums }
 .condition .low { color: var(--cost) }
 
-/* The button floats, to be in view wherever the move was made. Its box leaves room to scroll clear of it. */
-.undo { height: 2.5rem }
-.undo button { position: fixed; z-index: 1; inset: auto 0 1rem; width: fit-content; min-height: 2.75rem; margin-inline: auto; padding-inline: 1.25rem; background: var(--foreground); color: var(--background); font-weight: 600; box-shadow: 0 4px 16px #0006 }
-
 /* With six across, the gaps keep each sleeper's card under its place in the frame. */
 @media (max-width: 78rem) { .bench { --across: 4 } .gap { display: none } }
 @media (max-width: 50rem) { .bench { --across: 3 } .sowing { grid-column: 1 / -1 } }

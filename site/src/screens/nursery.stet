@@ -8,6 +8,7 @@ import ../rules/seasons { Season }
 import ../rules/trial
 import ../state/game
 import ../words
+import ./floating { UndoOffer }
 import ./pot_picker { PotPicker }
 import ./specimen { SpecimenCard }
 
@@ -55,17 +56,6 @@ pub view Nursery() {
     <SeedTray season={@season}/>
     <Frame season={@season}/>
     <UndoOffer/>
-  </div>
-}
-
-view UndoOffer() {
-  <div class="undo" role="status">
-    if game.offer is some(move) {
-      <button on.click={game.undo()}>
-        <Icon name={icons.undo_2}/>
-        {words.undo_label(move)}
-      </button>
-    }
   </div>
 }
 
