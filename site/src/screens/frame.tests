@@ -1,4 +1,3 @@
-// The cold frame, as a player uses it.
 import test_tabs { BrowserTab, css, open_blank_tab, open_tab, wait }
 import ../helpers { click_all, condition, open_with, skip_day, sleepers, stored_save }
 
