@@ -6,9 +6,11 @@ import ../state/day_clock
 import ../state/game
 
 pub view DayBar() {
+  live has_begun = game.garden.clock is not none
+
   <div class="day-bar">
     <button class="primary play" id="play" on.click={day_clock.play_or_pause()}>
-      if not day_clock.has_day_begun {
+      if not @has_begun {
         <Icon name={icons.sunrise}/>
         "Open the window"
       } else if day_clock.is_paused {
@@ -24,11 +26,7 @@ pub view DayBar() {
       <Icon name={icons.fast_forward}/>
       "Faster"
     </button>
-    <button
-      class="ghost"
-      disabled={not day_clock.has_day_begun}
-      on.click={day_clock.skip_to_night()}
-    >
+    <button class="ghost" disabled={not @has_begun} on.click={day_clock.skip_to_night()}>
       <Icon name={icons.moon}/>
       "Skip to night"
     </button>

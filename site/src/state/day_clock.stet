@@ -6,16 +6,16 @@ import ./saving
 
 const fast_speed = 3.0
 
-pub live has_day_begun = game.garden.clock is not none
-
 // A day that was left partway through waits until it's resumed.
-pub var is_paused = @has_day_begun
+pub var is_paused = has_day_begun()
 pub var is_fast = false
 var ticks_run = 0
 
+fn has_day_begun() -> Bool { game.garden.clock is not none }
+
 // Starts the day, or pauses or resumes one that has begun.
 pub fn play_or_pause() {
-  @is_paused = @has_day_begun and not @is_paused
+  @is_paused = has_day_begun() and not @is_paused
   game.open_window()
 }
 
@@ -27,7 +27,7 @@ pub fn skip_to_night() {
 }
 
 // As when the page opens, a day that has begun is paused, and a morning isn't.
-pub fn reset_pause() { @is_paused = @has_day_begun }
+pub fn reset_pause() { @is_paused = has_day_begun() }
 
 // A save that can't be read isn't an outside change, and a day that ran on would write over it.
 task pause_for_unreadable_save {
@@ -41,7 +41,7 @@ pub fn keep_time() {
   var last_frame = await Window.next_frame(), owed_ms = 0.0
   loop {
     now = await Window.next_frame()
-    speed = if @is_fast and @has_day_begun { fast_speed } else { 1.0 }
+    speed = if @is_fast and has_day_begun() { fast_speed } else { 1.0 }
     owed_ms += min(now - last_frame, 250.0) * speed
     last_frame = now
     while owed_ms >= F64(tick_ms) {
@@ -58,8 +58,8 @@ pub fn keep_time() {
 fn tick() {
   (day, snaps) = (game.garden.day, game.garden.snaps_today())
   game.advance()
-  if @has_day_begun { @ticks_run += 1 }
-  is_on_the_second = @has_day_begun and @ticks_run % per_second == 0
+  if has_day_begun() { @ticks_run += 1 }
+  is_on_the_second = has_day_begun() and @ticks_run % per_second == 0
   has_night_fallen = game.garden.day != day
   if is_on_the_second or game.garden.snaps_today() != snaps or has_night_fallen { saving.save() }
   if has_night_fallen { hold_report() }
