@@ -1,7 +1,28 @@
 import test_tabs { css, open_blank_tab, open_tab, wait }
-import ./helpers { stored_save }
+import ./helpers { click_all, in_pot, stored_save }
 
 with test_tabs
+
+test "a first day goes as README.md says" {
+  set_time_limit(2m)
+  tab = open_tab("/")
+  tab.set_frame_rate(4)
+  expect tab.texts(css(".energy")) == ["60 energy", "60 energy", "60 energy"]
+  tab.click("Tickle")
+  expect tab.texts(css(".charge")) == ["10.0 µC"]
+  wait(10s)
+  tab.double_click("Tickle")
+  expect tab.is_visible("Middle leaf, 3 snaps left") and tab.is_visible("55 energy")
+  click_all(tab, ["Nursery", "Pick Audrey", "Pick Mabel", "Cross Audrey and Mabel"])
+  expect tab.count(css(".tray [data-plant]")) == 6
+  click_all(tab, ["Keep Dido", "Use empty pot 4", "Sill", "Moss for Audrey", "Umbrella for Darwin"])
+  expect in_pot(tab, 0) == "Audrey, 35 energy, Moss draws spiders"
+  expect tab.texts(css(".outlook")) == ["Shower in 22 s"]
+  click_all(tab, ["Open the window", "Skip to night"])
+  expect tab.texts(css("td:first-child")) == ["Audrey", "Darwin", "Mabel", "Dido"]
+  tab.click("Back to the sill")
+  expect tab.is_visible("Spring, day 2 of 4")
+}
 
 test "every screen fits a phone" {
   set_time_limit(1m)
