@@ -43,6 +43,12 @@ test "the advice on a bare sill warns of any sleeper that's too weak to wake" {
     == "{bare} If you wake one with 3 energy or less, it must eat before night, or it will starve."
 }
 
+test "the advice points from a bare sill to the frame by day too" {
+  var sill = morning(4, 60, 60, [0, 1, 2])
+  sill.open_window()
+  expect advice_on(sill).starts_with("The sill is bare, but the cold frame isn't.")
+}
+
 // The night itself says who would starve. Advice that names no plant could mean any sleeper.
 test "advice to wake a plant speaks of starving just when the night's upkeep would kill it" {
   set_time_limit(2m)

@@ -109,6 +109,30 @@ test "a show's winner comes home with its worn leaves" {
   expect traps_on(garden).map(it => it.snaps_left) == [3, 4, 4, 3, 4, 4, 3, 4, 4]
 }
 
+test "a plant that starves on a show's night isn't entered" {
+  var garden = Garden(1)
+  audrey = garden.pots[0].plant?.seedling else panic("no founder")
+  energy = each(3, 4)
+  garden.pots[0].plant = Plant(audrey, energy)
+  (garden.day, garden.clock) = (4, day_length)
+  garden.run_until_night()
+  expect garden.evening?.verdict is some(it) and (it.entrant == audrey) == (energy == 4)
+}
+
+test "the night takes no time, so a charge goes on fading in the morning" {
+  var garden = Garden(1), waited = Garden(1)
+  garden.clock = day_length
+  garden.tickle(0, 0, 0)
+  waited.tickle(0, 0, 0)
+  for _ in 0..per_second {
+    garden.advance()
+    waited.advance()
+  }
+
+  expect garden.day == 2 and traps_on(garden)[0].charge > 0
+  expect traps_on(garden) == traps_on(waited)
+}
+
 test "a cross needs two plants that can both flower" {
   var garden = Garden(1)
   expect garden.cross(0, 0) fails Refusal.needs_two

@@ -1,6 +1,6 @@
 import json
-import test_tabs { css, open_blank_tab, open_tab }
-import ../helpers { open_save, open_with, save_of }
+import test_tabs { css, open_tab }
+import ../helpers { open_save, open_with, save_of, sleepers }
 import ../rules/garden { Garden }
 import ../rules/helpers as rules { play_day }
 import ../rules/plant { Tally }
@@ -76,5 +76,5 @@ test "the report counts the sleepers, and names one from 3 energy down until it 
   tab.click("Skip to night")
   expect tab.texts(css(".night-news li")).join("|") == news.join("|")
   tab.click("Go to the nursery")
-  expect tab.texts(css(".cold-frame h3")).has("Dido") == (night < 25)
+  expect sleepers(tab).has("Dido") == (night < 25)
 }

@@ -1,5 +1,5 @@
-import test_tabs { BrowserTab, css, open_blank_tab, open_tab, wait }
-import ../helpers { click_all, condition, open_with, skip_day, sleepers, stored_save }
+import test_tabs { css, open_tab, wait }
+import ../helpers { click_all, condition, skip_day, sleepers, stored_save }
 
 with test_tabs
 

@@ -1,4 +1,4 @@
-import test_tabs { BrowserTab, css, open_blank_tab, open_tab }
+import test_tabs { BrowserTab, css, open_tab }
 import ../helpers { click_all, open_with }
 import ../rules/garden { Garden }
 import ../rules/genes { Genes }

@@ -1,5 +1,5 @@
 import json
-import test_tabs { css, open_blank_tab, open_tab }
+import test_tabs { css, open_tab }
 import ../helpers { click_all, condition, open_save, save_of, skip_day }
 import ../rules/garden { Garden }
 import ../rules/trial

@@ -1,6 +1,6 @@
 // Undo, as a player uses it.
 import json
-import test_tabs { BrowserTab, css, open_tab, wait }
+import test_tabs { BrowserTab, css, open_tab }
 import ../helpers {
   click_all, condition, in_pot, save_key, save_of, skip_day, sleepers, stored_save,
 }
@@ -37,6 +37,13 @@ test "only the latest move is undone, and only once" {
   expect sleepers(tab) == ["Audrey"] and offer(tab) == ""
   tab.click("Sill")
   expect in_pot(tab, 2) == "Mabel, 60 energy, No lure set out"
+}
+
+test "undo doesn't move the lens" {
+  set_time_limit(1m)
+  tab = open_tab("/")
+  click_all(tab, ["Mabel", "Nursery", "Rest Darwin", "Undo resting Darwin", "Sill"])
+  expect tab.texts(css(".lens h2")) == ["Mabel"]
 }
 
 test "a woken plant goes back to its place, as drowsy as it was" {

@@ -1,7 +1,9 @@
 // Saves that earlier versions of the page wrote. No other tests go by way of the old storage area.
 import json
 import test_tabs { BrowserTab, css, open_blank_tab, wait }
-import ../helpers { click_all, save_key, save_of, stored_save, unreadable_warning }
+import ../helpers {
+  click_all, condition, save_key, save_of, sleepers, stored_save, unreadable_warning,
+}
 import ../rules/garden { Garden }
 
 with test_tabs
@@ -57,8 +59,8 @@ test "a game that was saved before undo opens with its sleepers" {
   tab = open_with_old(old_sleepers)
   expect tab.texts(css(".name")) == ["Darwin"] and tab.is_visible("Honey draws flies")
   tab.click("Nursery")
-  expect tab.texts(css(".cold-frame h3")) == ["Audrey", "Mabel"]
-  expect tab.texts(css(".condition dd")) == ["55", "4 · 3 · 4", "60", "4 · 4 · 4"]
+  expect sleepers(tab) == ["Audrey", "Mabel"]
+  expect condition(tab) == ["55", "4 · 3 · 4", "60", "4 · 4 · 4"]
 }
 
 // Darwin has honey, and Audrey is asleep.
@@ -75,13 +77,13 @@ test "an old save opens as it was, and never comes back over a later one" {
   tab.set_frame_rate(4)
   expect tab.texts(css("[data-card='1'] .luring")) == ["Honey draws flies"]
   tab.click("Nursery")
-  expect tab.texts(css(".cold-frame h3")) == ["Audrey"]
-  expect tab.texts(css(".condition dd"))[0] == "60"
+  expect sleepers(tab) == ["Audrey"]
+  expect condition(tab)[0] == "60"
   tab.click("Rest Mabel")
   tab.reload()
   wait(2s)
   tab.click("Nursery")
-  expect tab.texts(css(".cold-frame h3")) == ["Audrey", "Mabel"]
+  expect sleepers(tab) == ["Audrey", "Mabel"]
   click_all(tab, ["Field guide", "Start a new sill", "Start over"])
   tab.reload()
   expect tab.texts(css(".name")) == ["Audrey", "Darwin", "Mabel"]

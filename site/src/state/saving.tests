@@ -1,5 +1,5 @@
 import json
-import test_tabs { BrowserTab, css, open_blank_tab, open_tab, wait }
+import test_tabs { BrowserTab, css, open_tab, wait }
 import ../helpers {
   charge, click_all, open_save, open_with, save_key, save_warning, saved_sill, stored_save,
   unreadable_warning,
